@@ -1,0 +1,153 @@
+// Who is in which circle, for one trainer. The fields are private, so the claims below hold for
+// every roster that the program ever saves.
+import json { Json }
+import server/store
+
+// A circle is the clients who have a seat with its number. It needs no creating or deleting.
+pub type CircleNumber = Int where 1 <= it <= 9_999
+
+pub type CircleSize = Int where 2 <= it <= 12
+pub data Limits is Json { min: CircleSize, max: CircleSize } where min <= max
+
+pub data Seat { circle: CircleNumber, joined_at: Moment }
+
+// A client who is moved to no circle becomes unplaced.
+pub data Move is Json { client: Text, to: CircleNumber? }
+
+pub type Refusal = not_active | circle_size | kept_apart
+
+pub type Roster {
+  pub readonly limits: Limits = Limits { min: 3, max: 6 },
+  pub readonly active: Set<Text> = Set(),
+  pub readonly seats: Map<Text, Seat> = Map(),    // An active client with no seat is unplaced.
+  pub readonly apart: Set<(Text, Text)> = Set(),  // who asked, and about whom
+}
+  // Only an active client is in a circle.
+  claim every client, _ in @seats { @active.has(client) }
+
+  // Every circle is within the size limits.
+  claim every _, seat in @seats {
+    @limits.min <= @seats.values().count(other => other.circle == seat.circle) <= @limits.max
+  }
+
+  // People who asked to be kept apart never share a circle.
+  claim every pair in @apart {
+    if @seats.get(pair.0) is some(one) and @seats.get(pair.1) is some(other) {
+      one.circle != other.circle
+    }
+  }
+
+pub Roster is store.Row
+
+pub fn Roster.new() -> Roster { Roster {} }
+
+pub fn Roster.circle_of(self, client: Str) -> CircleNumber? { @seats.get(client)?.circle }
+
+pub fn Roster.members(self, circle: CircleNumber) -> List<Text> {
+  claim every client: Text { result.has(client) == (@circle_of(client) == circle) }
+
+  @seats.keys().filter(client => @circle_of(client) == circle)
+}
+
+pub fn Roster.unplaced(self) -> List<Text> {
+  // Every active client is either in a circle or listed here, and never both.
+  claim every client: Text {
+    result.has(client) == (@active.has(client) and @circle_of(client) is none)
+  }
+
+  @active.keys().filter(client => not @seats.has(client))
+}
+
+// The numbers in use, in order.
+pub fn Roster.circles(self) -> List<CircleNumber> {
+  claim every _, seat in @seats { result.has(seat.circle) }
+
+  Set.of(@seats.values().map(seat => seat.circle)).keys().sorted()
+}
+
+// A client who wasn't active starts as unplaced.
+pub fn Roster.activate(edit self, client: Str) {
+  claim @active.has(client) and identical(@seats, old @seats)
+
+  @active.add(client)
+}
+
+// Their requests to be kept apart stay, in case they come back.
+pub fn Roster.deactivate(edit self, client: Str) {
+  claim every other: Text {
+    @active.has(other) == ((old @active).has(other) and other != client)
+  }
+
+  @unseat(client)
+  @active.swap_remove(client)
+}
+
+// Takes a client out of their circle, and closes the circle if that leaves it too small.
+fn Roster.unseat(edit self, client: Str) {
+  claim not @seats.has(client)
+
+  circle = @circle_of(client) else return
+  if size_of(@seats, circle) > @limits.min {
+    _ = @seats.swap_remove(client)
+  } else {
+    @seats.retain((_, seat) => seat.circle != circle)
+  }
+}
+
+// If the two share a circle, it's the asker who leaves, so that nobody can push another person out.
+pub fn Roster.keep_apart(edit self, asker: Str, other: Str) {
+  require asker != other
+  claim @apart.has((asker, other))
+
+  if @circle_of(asker) == @circle_of(other) { @unseat(asker) }
+  @apart.put((asker, other))
+}
+
+// Withdraws the asker's request. One that the other person has made still stands.
+pub fn Roster.allow_together(edit self, asker: Str, other: Str) {
+  @apart.swap_remove((asker, other))
+}
+
+pub fn Roster.set_limits(edit self, limits: Limits) {
+  claim if succeeds { @limits == limits }
+
+  if not are_within(@seats, limits) { fail Refusal.circle_size }
+  @limits = limits
+}
+
+// Makes all of the moves or none. Only the outcome has to follow the rules, so one call can form a
+// circle, or swap two people between full ones.
+pub fn Roster.regroup(edit self, moves: [Move], now: Moment) {
+  claim if fails { identical(self, old self) }
+
+  var seats = copy @seats
+  for move in moves {
+    if not @active.has(move.client) { fail Refusal.not_active }
+    match move.to {
+      none => _ = seats.swap_remove(move.client)
+      some(circle) => seats[move.client] = @seat_in(circle, move.client, now)
+    }
+  }
+
+  if not are_within(seats, @limits) { fail Refusal.circle_size }
+  if @apart.any(pair => share_a_circle(seats, pair.0, pair.1)) { fail Refusal.kept_apart }
+  @seats = seats
+}
+
+// Someone who is moved to the circle that they're already in keeps their seat.
+fn Roster.seat_in(self, circle: CircleNumber, client: Str, now: Moment) -> Seat {
+  if @seats.get(client) is some(seat) and seat.circle == circle { return seat }
+  Seat { circle, joined_at: now }
+}
+
+fn size_of(seats: Map<Text, Seat>, circle: CircleNumber) -> Int {
+  seats.count((_, seat) => seat.circle == circle)
+}
+
+fn are_within(seats: Map<Text, Seat>, limits: Limits) -> Bool {
+  seats.all((_, seat) => limits.min <= size_of(seats, seat.circle) <= limits.max)
+}
+
+fn share_a_circle(seats: Map<Text, Seat>, one: Str, other: Str) -> Bool {
+  seats.get(one) is some(seat) and seats.get(other)?.circle == seat.circle
+}
