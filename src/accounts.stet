@@ -3,6 +3,7 @@ import server/http { Anyone, NoLimit, Request, Response, SignedIn }
 import server/members
 import server/saved_state { Draft }
 import server/verbs { Verbs }
+import ./roster { Roster }
 import ./state { database, Practice }
 
 pub fn add_routes(edit router: http.Router<Text>) {
@@ -19,6 +20,7 @@ fn sign_up_trainer(_: Anyone<NoLimit>, request: Request) -> Response {
   login = members.login_in(request, "name")
   members.sign_up_and_log_in(request, login, database, (Draft { state, tx }, member) => {
     state.practices.insert(tx.user_id, Practice { trainer_name: member.name })
+    state.rosters.insert(tx.user_id, Frozen.of(Roster()))
     member.to_member().to_response(201)
   })
 }

@@ -1,4 +1,5 @@
 // Steps that the scenes share. A scene runs the real server on a simulated network, disk and clock.
+import json
 import server/scenarios { Reply, TestClient, anonymous, as_user }
 import ./main
 
@@ -7,7 +8,9 @@ pub data User { id: Text, api: TestClient }
 
 pub fn with_server(scene: fn()) { scenarios.run(main.main, scene) }
 
-pub fn credentials(name: Str) -> Text { "\{\"name\":\"{name}\",\"password\":\"{name} password\"}" }
+pub fn credentials(name: Str) -> Text {
+  json.object().put("name", name).put("password", "{name} password").finish()
+}
 
 fn signed_in(name: Str, reply: Reply) -> User {
   User { id: reply.text_at("id"), api: as_user(name).with_login(reply) }
@@ -19,4 +22,25 @@ pub fn new_trainer(name: Str) -> User {
 
 pub fn new_session(name: Str) -> User {
   signed_in(name, anonymous().post("/login", credentials(name)))
+}
+
+pub fn User.invite(self) -> Text { @api.post("/invitations", "").text_at("code") }
+
+pub fn try_joining(code: Str, name: Str) -> Reply {
+  form = json.object().put("code", code).put("name", name).put("password", "{name} password")
+  anonymous().post("/join", form.finish())
+}
+
+pub fn User.new_client(self, name: Str) -> User { signed_in(name, try_joining(@invite(), name)) }
+
+// The texts at `field` in each item of a list, with spaces between them.
+pub fn listed(reply: Reply, list: Str, field: Str = "name") -> Text {
+  List.filled_by(reply.int_at("{list}.size"), i => reply.text_at("{list}.{i}.{field}")).join(" ")
+}
+
+// A trainer's circles and then the unplaced, as in "ann bo cy, di ed flo / gus".
+pub fn User.outline(self) -> Text {
+  reply = @api.get("/circles")
+  circles = List.filled_by(reply.int_at("circles.size"), i => listed(reply, "circles.{i}.members"))
+  "{circles.join(", ")} / {listed(reply, "unplaced")}".trim()
 }

@@ -1,23 +1,72 @@
 // The stored data, and the rules that every change to it has to follow.
 import server/saved_state { Tx }
 import server/store
+import ./roster { Roster }
 
 // One trainer's business. Its id is the trainer's own.
 pub data Practice { trainer_name: Text }
 
-pub type State { pub practices: store.Table<Text, Practice> = store.Table() }
+pub data Invitation { practice: Text, expires_at: Moment }
+pub data Client { practice: Text, name: Text, joined_at: Moment }
+
+pub data ClientIndexes { practice: store.Index<Text> }
+
+pub ClientIndexes is store.Indexes<Text, Client> {
+  fn add_keys(edit self, _id: Text, client: Client) { @practice.add(client.practice) }
+}
+
+pub data InvitationIndexes { practice: store.Index<Text> }
+
+pub InvitationIndexes is store.Indexes<Text, Invitation> {
+  fn add_keys(edit self, _hash: Text, invitation: Invitation) { @practice.add(invitation.practice) }
+}
+
+pub type State {
+  pub practices: store.Table<Text, Practice> = store.Table(),
+
+  // By practice. Nearly every request reads one, and a Frozen isn't copied when it's read.
+  pub rosters: store.Table<Text, Frozen<Roster>> = store.Table(),
+
+  // By the hash of the code.
+  pub invitations: store.Table<Text, Invitation, store.InMemory, InvitationIndexes> = store.Table(),
+
+  pub clients: store.Table<Text, Client, store.InMemory, ClientIndexes> = store.Table(),
+}
+
 pub State is store.Tables
 
 pub const database = saved_state.Database<State>.new()
+
+pub fn State.roster(self, practice: Str) -> Frozen<Roster> {
+  @rosters.get(practice) else panic("every practice has a roster")
+}
+
+pub fn State.edit_roster<E>(edit self, practice: Str, change: fn(edit Roster) fails E) {
+  var roster = @roster(practice).into_owned()
+  change(edit roster)
+  @rosters.put(practice, Frozen.of(roster))
+}
+
+// The practice that someone runs or is a client of.
+fn State.practice_of(self, user: Str) -> Text? {
+  if @practices.has(user) { user } else { @clients.get(user)?.practice }
+}
 
 pub State is saved_state.Stored {
   keeps_members = true
 
   fn rules(before: State, after: State, edit tx: Tx) {
     // A new table won't compile until it's listed here.
-    State { practices } = after
+    State { practices, rosters, invitations, clients } = after
+    user = tx.user_id
+    home = before.practice_of(user) else after.practice_of(user)
 
-    own_practice = practices.all_changes(before.practices, (id, _, _) => id == tx.user_id)
-    tx.guard_rule("only its trainer changes a practice", own_practice)
+    stays_home = practices.all_changes(before.practices, (id, _, _) => id == user)
+      and rosters.all_changes(before.rosters, (id, _, _) => id == home)
+      and invitations.all_old_rows(before.invitations, row => row.practice == home)
+      and invitations.all_new_values(before.invitations, row => row.practice, id => id == user)
+      and clients.all_old_rows(before.clients, row => row.practice == home)
+      and clients.all_new_values(before.clients, row => row.practice, id => id == home)
+    tx.guard_rule("nobody changes another practice's data", stays_home)
   }
 }
