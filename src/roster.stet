@@ -12,7 +12,7 @@ pub data Limits is Json { min: CircleSize, max: CircleSize } where min <= max
 pub data Seat { circle: CircleNumber, joined_at: Moment }
 
 // A client who is moved to no circle becomes unplaced.
-pub data Move is Json { client: Text, to: CircleNumber? }
+pub data Move { client: Text, to: CircleNumber? }
 
 pub type Refusal = not_active | circle_size | kept_apart
 

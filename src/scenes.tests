@@ -44,3 +44,23 @@ pub fn User.outline(self) -> Text {
   circles = List.filled_by(reply.int_at("circles.size"), i => listed(reply, "circles.{i}.members"))
   "{circles.join(", ")} / {listed(reply, "unplaced")}".trim()
 }
+
+pub fn User.try_moving(self, clients: [User], to: Int?) -> Reply {
+  circle = to.map(number => "{number}") else "null"
+  moves = clients.map(client => "\{\"client\":\"{client.id}\",\"to\":{circle}}")
+  @api.post("/moves", "\{\"moves\":[{moves.join(",")}]}")
+}
+
+pub fn User.move(self, clients: [User], to: Int?) {
+  expect @try_moving(clients, to).status() == 200
+}
+
+// Has each of the names join, and puts them in a circle.
+pub fn User.new_circle(self, number: Int, names: Str) -> List<User> {
+  clients = names.words().map(name => @new_client(name))
+  @move(clients, number)
+  clients
+}
+
+// A refusal's status and code, as in "409 kept_apart".
+pub fn refusal(reply: Reply) -> Text { "{reply.status()} {reply.text_at("error")}" }

@@ -52,6 +52,10 @@ fn State.practice_of(self, user: Str) -> Text? {
   if @practices.has(user) { user } else { @clients.get(user)?.practice }
 }
 
+fn seats_nobody(before: Roster, after: Roster) -> Bool {
+  after.seats.all((client, seat) => before.seats.get(client) == seat)
+}
+
 pub State is saved_state.Stored {
   keeps_members = true
 
@@ -68,5 +72,11 @@ pub State is saved_state.Stored {
       and clients.all_old_rows(before.clients, row => row.practice == home)
       and clients.all_new_values(before.clients, row => row.practice, id => id == home)
     tx.guard_rule("nobody changes another practice's data", stays_home)
+
+    trainer_seats = rosters.all_changes(before.rosters, (id, was, now) => {
+      id == user or (was is some(earlier) and now is some(later) and seats_nobody(earlier, later))
+    })
+
+    tx.guard_rule("only the trainer puts someone into a circle", trainer_seats)
   }
 }
