@@ -1,6 +1,7 @@
 // Who is asking. A handler gets its practice from one of these checks, and never from the request,
 // so it can't be led to another practice's rows.
 import error
+import ./roster { Roster }
 import ./state { State }
 
 pub check AsTrainer { pub readonly practice: Text }
@@ -13,4 +14,39 @@ pub fn trainer(state: State, user: Str) -> AsTrainer {
   }
 
   AsTrainer { practice: user }
+}
+
+pub check AsClient {
+  pub readonly id: Text,
+  pub readonly practice: Text,
+  pub readonly roster: Frozen<Roster>,  // as it was when the check was made
+}
+
+pub fn client(state: State, user: Str) -> AsClient {
+  claim if succeeds {
+    result.id == user and state.clients.row(user)?.practice == result.practice
+  }
+
+  row = state.clients.get(user)
+    else fail error.forbidden("only a client may do this", code: "not_client")
+  AsClient { id: user, practice: row.practice, roster: state.roster(row.practice) }
+}
+
+pub fn active_client(state: State, user: Str) -> AsClient {
+  me = client(state, user)
+  if not me.roster.active.has(user) {
+    fail error.forbidden("your trainer has marked you as inactive", code: "inactive")
+  }
+
+  me
+}
+
+// Another practice's client gets 404, as if they didn't exist.
+fn check_is_client_of(state: State, practice: Str, id: Str) {
+  if state.clients.get(id)?.practice != practice { fail error.not_found() }
+}
+
+pub fn AsClient.check_is_other_client(self, state: State, id: Str) {
+  check_is_client_of(state, @practice, id)
+  error.check(id != @id, "you can't name yourself")
 }

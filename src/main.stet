@@ -11,12 +11,14 @@ import server/saved_state
 import ./accounts
 import ./circles
 import ./invitations
+import ./me
 import ./state { database }
 
 fn add_routes(edit router: http.Router<Text>) {
   accounts.add_routes(edit router)
   invitations.add_routes(edit router)
   circles.add_routes(edit router)
+  me.add_routes(edit router)
   router.health("/healthz", () => true)
 }
 

@@ -1,15 +1,19 @@
-// How a reply names a client.
+// How a reply describes a client.
 import json { Json }
+import ./roster { Roster }
 import ./state { State }
 
 pub data Named is Json { id: Text, name: Text }
 
-pub fn named(state: State, id: Str) -> Named {
-  client = state.clients.get(id) else panic("a client's row outlasts the rows that refer to it")
-  Named { id, name: client.name }
-}
+pub fn named(state: State, id: Str) -> Named { Named { id, name: state.client(id).name } }
 
 // These are in order of name.
 pub fn all_named(state: State, ids: [Text]) -> List<Named> {
   ids.map(id => named(state, id)).sorted_by(person => person.name[..])
+}
+
+pub type Status = placed | unplaced | inactive
+
+pub fn status(roster: Roster, id: Str) -> Status {
+  if roster.seats.has(id) { :placed } else if roster.active.has(id) { :unplaced } else { :inactive }
 }

@@ -65,6 +65,11 @@ pub fn Roster.circles(self) -> List<CircleNumber> {
   Set.of(@seats.values().map(seat => seat.circle)).keys().sorted()
 }
 
+// The people that this client has asked to be kept apart from.
+pub fn Roster.avoided_by(self, asker: Str) -> List<Text> {
+  @apart.filter_map(pair => if pair.0 == asker { copy pair.1 } else { none })
+}
+
 // A client who wasn't active starts as unplaced.
 pub fn Roster.activate(edit self, client: Str) {
   claim @active.has(client) and identical(@seats, old @seats)

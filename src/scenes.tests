@@ -64,3 +64,5 @@ pub fn User.new_circle(self, number: Int, names: Str) -> List<User> {
 
 // A refusal's status and code, as in "409 kept_apart".
 pub fn refusal(reply: Reply) -> Text { "{reply.status()} {reply.text_at("error")}" }
+
+pub fn User.avoid(self, other: User) { expect @api.put("/me/apart/{other.id}", "").status() == 204 }

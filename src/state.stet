@@ -1,13 +1,15 @@
 // The stored data, and the rules that every change to it has to follow.
 import server/saved_state { Tx }
 import server/store
+import ./profile { Profile }
 import ./roster { Roster }
 
 // One trainer's business. Its id is the trainer's own.
 pub data Practice { trainer_name: Text }
 
 pub data Invitation { practice: Text, expires_at: Moment }
-pub data Client { practice: Text, name: Text, joined_at: Moment }
+pub data Client { practice: Text, name: Text, joined_at: Moment, profile: Profile = Profile {} }
+pub data Friendship {}
 
 pub data ClientIndexes { practice: store.Index<Text> }
 
@@ -31,6 +33,9 @@ pub type State {
   pub invitations: store.Table<Text, Invitation, store.InMemory, InvitationIndexes> = store.Table(),
 
   pub clients: store.Table<Text, Client, store.InMemory, ClientIndexes> = store.Table(),
+
+  // By the client who named the friend, and then the friend.
+  pub friends: store.Table<(Text, Text), Friendship> = store.Table(),
 }
 
 pub State is store.Tables
@@ -47,6 +52,15 @@ pub fn State.edit_roster<E>(edit self, practice: Str, change: fn(edit Roster) fa
   @rosters.put(practice, Frozen.of(roster))
 }
 
+pub fn State.client(self, id: Str) -> Client {
+  @clients.get(id) else panic("a client's row outlasts the rows that refer to it")
+}
+
+// The people that this client has named as friends, whether or not that's mutual.
+pub fn State.friends_of(self, id: Str) -> List<Text> {
+  @friends.all().under(id).keys().map(key => copy key.1)
+}
+
 // The practice that someone runs or is a client of.
 fn State.practice_of(self, user: Str) -> Text? {
   if @practices.has(user) { user } else { @clients.get(user)?.practice }
@@ -61,7 +75,7 @@ pub State is saved_state.Stored {
 
   fn rules(before: State, after: State, edit tx: Tx) {
     // A new table won't compile until it's listed here.
-    State { practices, rosters, invitations, clients } = after
+    State { practices, rosters, invitations, clients, friends } = after
     user = tx.user_id
     home = before.practice_of(user) else after.practice_of(user)
 
@@ -71,6 +85,10 @@ pub State is saved_state.Stored {
       and invitations.all_new_values(before.invitations, row => row.practice, id => id == user)
       and clients.all_old_rows(before.clients, row => row.practice == home)
       and clients.all_new_values(before.clients, row => row.practice, id => id == home)
+      and friends.all_changes(before.friends, ((one, other), _, _) => {
+        before.practice_of(one) == home and before.practice_of(other) == home
+      })
+
     tx.guard_rule("nobody changes another practice's data", stays_home)
 
     trainer_seats = rosters.all_changes(before.rosters, (id, was, now) => {
@@ -78,5 +96,12 @@ pub State is saved_state.Stored {
     })
 
     tx.guard_rule("only the trainer puts someone into a circle", trainer_seats)
+
+    requests_stand = rosters.all_changes(before.rosters, (_, was, now) => {
+      earlier = was else return true
+      earlier.apart.all(pair => pair.0 == user or now?.apart.has(pair) == true)
+    })
+
+    tx.guard_rule("only its asker withdraws a request to be kept apart", requests_stand)
   }
 }

@@ -9,7 +9,7 @@ fn seat(edit state: State, clients: Str) {
   state.edit_roster("tess", roster => roster.regroup(moves, now))
 }
 
-// Tess has Ann, Bo and Cy in a circle, and Di unplaced. Tom has no clients.
+// Tess has Ann, Bo and Cy in a circle, and Di, who is kept apart from Ed. Tom has no clients.
 fn sample() -> State {
   var state = State {}
   for trainer in ["tess", "tom"] {
@@ -17,12 +17,13 @@ fn sample() -> State {
     state.rosters.insert(trainer, Frozen.of(Roster()))
   }
 
-  for name in ["ann", "bo", "cy", "di"] {
+  for name in ["ann", "bo", "cy", "di", "ed"] {
     state.clients.insert(name, Client { practice: "tess", name, joined_at: now })
     state.edit_roster("tess", roster => roster.activate(name))
   }
 
   seat(edit state, "ann bo cy")
+  state.edit_roster("tess", roster => roster.keep_apart("di", "ed"))
   state
 }
 
@@ -42,10 +43,17 @@ test "nobody changes another practice's data" {
   expect is_allowed(user, state => state.edit_roster("tess", it => it.deactivate("di"))) == is_hers
   expect is_allowed(user, state => state.invitations.insert("hash", invitation)) == is_hers
   expect is_allowed(user, state => state.clients.remove("di")) == is_hers
+  expect is_allowed(user, state => state.friends.put(("ann", "bo"), Friendship {})) == is_hers
 }
 
 test "only the trainer puts someone into a circle" {
   expect is_allowed("tess", state => seat(edit state, "di"))
   expect not is_allowed("di", state => seat(edit state, "di"))
   expect is_allowed("ann", state => state.edit_roster("tess", it => it.keep_apart("ann", "bo")))
+}
+
+test "only its asker withdraws a request to be kept apart" {
+  user = each("di", "ed", "tess")
+  expect is_allowed(user, state => state.edit_roster("tess", it => it.allow_together("di", "ed")))
+    == (user == "di")
 }

@@ -1,0 +1,126 @@
+// A client's own routes: their circle, their profile, and whom they'd like to be with or without.
+import error
+import json { Json }
+import server/http { Request, Response, SignedIn }
+import server/verbs { Verbs }
+import ./access { AsClient }
+import ./people { Named }
+import ./profile { Profile }
+import ./roster { CircleNumber }
+import ./state { database, Friendship, State }
+
+const max_friends = 50
+const max_kept_apart = 50
+
+pub fn add_routes(edit router: http.Router<Text>) {
+  router.read("GET /me", show)
+  router.write("PUT /me/profile", set_profile)
+  router.read("GET /people", list_people)
+  router.write("PUT /me/friends/:id", add_friend)
+  router.write("DELETE /me/friends/:id", remove_friend)
+  router.write("PUT /me/apart/:id", keep_apart)
+  router.write("DELETE /me/apart/:id", allow_together)
+}
+
+data MyCircle { number: CircleNumber, joined_at: Moment, members: List<Named> }
+
+// `friends` and `apart` are the people that this client has named, and never those who named them.
+data MyView {
+  id: Text,
+  name: Text,
+  trainer: Text,
+  status: people.Status,
+  circle: MyCircle?,
+  profile: Profile,
+  friends: List<Named>,
+  apart: List<Named>,
+}
+
+MyView is Json { writes_null = true }
+
+fn view(state: State, me: AsClient) -> MyView {
+  client = state.client(me.id)
+  practice = state.practices.get(me.practice) else panic("a practice outlasts its clients")
+  MyView {
+    id: me.id,
+    name: client.name,
+    trainer: practice.trainer_name,
+    status: people.status(me.roster, me.id),
+    circle: me.roster.seats.get(me.id).map(seat => MyCircle {
+      number: seat.circle,
+      joined_at: seat.joined_at,
+      members: people.all_named(state, me.roster.members(seat.circle)),
+    }),
+    profile: client.profile,
+    friends: people.all_named(state, state.friends_of(me.id)),
+    apart: people.all_named(state, me.roster.avoided_by(me.id)),
+  }
+}
+
+fn show(caller: SignedIn<Text>, request: Request) -> MyView {
+  database.read(request, state => view(state, access.client(state, caller.id)))
+}
+
+fn set_profile(caller: SignedIn<Text>, request: Request, profile: Profile) -> Response {
+  database.write(request, caller, (state, tx) => {
+    me = access.client(state, tx.user_id)
+    _ = state.clients.update(me.id, client => { client.profile = profile })
+    http.json_of(200, profile)
+  })
+}
+
+data PeopleView is Json { people: List<Named> }
+
+// The other active clients, so that one can be named before ever sharing a circle with them.
+fn list_people(caller: SignedIn<Text>, request: Request) -> PeopleView {
+  database.read(request, state => {
+    me = access.active_client(state, caller.id)
+    PeopleView {
+      people: people.all_named(state, me.roster.active.keys().filter(id => id != me.id)),
+    }
+  })
+}
+
+fn add_friend(caller: SignedIn<Text>, request: Request, id: Str) -> Response {
+  database.write(request, caller, (state, tx) => {
+    me = access.client(state, tx.user_id)
+    me.check_is_other_client(state, id)
+    state.friends.put((me.id, id), Friendship {})
+    if state.friends.count_under(me.id) > max_friends {
+      fail error.conflict("you have named too many friends", code: "too_many_friends")
+    }
+
+    http.empty(204)
+  })
+}
+
+fn remove_friend(caller: SignedIn<Text>, request: Request, id: Str) -> Response {
+  database.write(request, caller, (state, tx) => {
+    me = access.client(state, tx.user_id)
+    me.check_is_other_client(state, id)
+    state.friends.remove((me.id, id))
+    http.empty(204)
+  })
+}
+
+fn keep_apart(caller: SignedIn<Text>, request: Request, id: Str) -> Response {
+  database.write(request, caller, (state, tx) => {
+    me = access.client(state, tx.user_id)
+    me.check_is_other_client(state, id)
+    state.edit_roster(me.practice, roster => roster.keep_apart(me.id, id))
+    if state.roster(me.practice).avoided_by(me.id).size > max_kept_apart {
+      fail error.conflict("you have named too many people", code: "too_many_apart")
+    }
+
+    http.empty(204)
+  })
+}
+
+fn allow_together(caller: SignedIn<Text>, request: Request, id: Str) -> Response {
+  database.write(request, caller, (state, tx) => {
+    me = access.client(state, tx.user_id)
+    me.check_is_other_client(state, id)
+    state.edit_roster(me.practice, roster => roster.allow_together(me.id, id))
+    http.empty(204)
+  })
+}
