@@ -12,6 +12,7 @@ import ./accounts
 import ./circles
 import ./invitations
 import ./me
+import ./posts
 import ./state { database }
 
 fn add_routes(edit router: http.Router<Text>) {
@@ -19,6 +20,7 @@ fn add_routes(edit router: http.Router<Text>) {
   invitations.add_routes(edit router)
   circles.add_routes(edit router)
   me.add_routes(edit router)
+  posts.add_routes(edit router)
   router.health("/healthz", () => true)
 }
 

@@ -9,7 +9,11 @@ pub type CircleNumber = Int where 1 <= it <= 9_999
 pub type CircleSize = Int where 2 <= it <= 12
 pub data Limits is Json { min: CircleSize, max: CircleSize } where min <= max
 
-pub data Seat { circle: CircleNumber, joined_at: Moment }
+pub data Seat { circle: CircleNumber, since_version: Size, joined_at: Moment }
+
+// Whom a post is for: those who were in the circle at that version of the roster. It's a version
+// and not a time, so that neither a tie nor a clock that's set back can let a newcomer in.
+pub data Audience { circle: CircleNumber, version: Size }
 
 // A client who is moved to no circle becomes unplaced.
 pub data Move { client: Text, to: CircleNumber? }
@@ -21,6 +25,7 @@ pub type Roster {
   pub readonly active: Set<Text> = Set(),
   pub readonly seats: Map<Text, Seat> = Map(),    // An active client with no seat is unplaced.
   pub readonly apart: Set<(Text, Text)> = Set(),  // who asked, and about whom
+  pub readonly version: Size = 0,                 // It goes up whenever the seats change.
 }
   // Only an active client is in a circle.
   claim every client, _ in @seats { @active.has(client) }
@@ -36,6 +41,10 @@ pub type Roster {
       one.circle != other.circle
     }
   }
+
+  // A seat is dated by the change that gave it. `moving_exposes_nothing` rests on these two.
+  claim every _, seat in @seats { seat.since_version <= @version }
+  claim every method { @follows(old self) }
 
 pub Roster is store.Row
 
@@ -70,6 +79,45 @@ pub fn Roster.avoided_by(self, asker: Str) -> List<Text> {
   @apart.filter_map(pair => if pair.0 == asker { copy pair.1 } else { none })
 }
 
+// Whom this client would be writing to now.
+pub fn Roster.audience_of(self, author: Str) -> Audience? {
+  claim (result is none) == (@circle_of(author) is none)
+
+  // At first, a post can be read by its author's circle mates, and by nobody else.
+  claim if result is some(audience) {
+    every reader: Text {
+      @may_read(reader, audience) == (@circle_of(reader) == @circle_of(author))
+    }
+  }
+
+  Audience { circle: try @circle_of(author), version: @version }
+}
+
+pub fn Roster.may_read(self, reader: Str, audience: Audience) -> Bool {
+  @seats.get(reader) is some(seat)
+    and seat.circle == audience.circle
+    and seat.since_version <= audience.version
+}
+
+// Whether every seat that's new since `before` is dated after it.
+pub fn Roster.follows(self, before: Roster) -> Bool {
+  @version >= before.version and @seats.all((client, seat) => {
+    before.seats.get(client) == seat or seat.since_version > before.version
+  })
+}
+
+// No change lets anyone read a post that they couldn't read before it.
+pub proof fn moving_exposes_nothing(before: Roster, after: Roster, reader: Str, post: Audience) {
+  require after.follows(before) and post.version <= before.version
+  claim if after.may_read(reader, post) { before.may_read(reader, post) }
+}
+
+// Nor does any series of changes.
+pub proof fn changes_add_up(first: Roster, second: Roster, third: Roster) {
+  require second.follows(first) and third.follows(second)
+  claim third.follows(first)
+}
+
 // A client who wasn't active starts as unplaced.
 pub fn Roster.activate(edit self, client: Str) {
   claim @active.has(client) and identical(@seats, old @seats)
@@ -97,6 +145,8 @@ fn Roster.unseat(edit self, client: Str) {
   } else {
     @seats.retain((_, seat) => seat.circle != circle)
   }
+
+  @version += 1
 }
 
 // If the two share a circle, it's the asker who leaves, so that nobody can push another person out.
@@ -137,12 +187,13 @@ pub fn Roster.regroup(edit self, moves: [Move], now: Moment) {
   if not are_within(seats, @limits) { fail Refusal.circle_size }
   if @apart.any(pair => share_a_circle(seats, pair.0, pair.1)) { fail Refusal.kept_apart }
   @seats = seats
+  @version += 1
 }
 
 // Someone who is moved to the circle that they're already in keeps their seat.
 fn Roster.seat_in(self, circle: CircleNumber, client: Str, now: Moment) -> Seat {
   if @seats.get(client) is some(seat) and seat.circle == circle { return seat }
-  Seat { circle, joined_at: now }
+  Seat { circle, since_version: @version + 1, joined_at: now }
 }
 
 fn size_of(seats: Map<Text, Seat>, circle: CircleNumber) -> Int {

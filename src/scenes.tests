@@ -66,3 +66,11 @@ pub fn User.new_circle(self, number: Int, names: Str) -> List<User> {
 pub fn refusal(reply: Reply) -> Text { "{reply.status()} {reply.text_at("error")}" }
 
 pub fn User.avoid(self, other: User) { expect @api.put("/me/apart/{other.id}", "").status() == 204 }
+
+pub fn saying(text: Str) -> Text { json.object().put("text", text).finish() }
+
+// Returns the post's id.
+pub fn User.post(self, text: Str) -> Text { @api.post("/posts", saying(text)).text_at("id") }
+
+// The texts of the posts that a client can read, newest first.
+pub fn User.reads(self) -> Text { listed(@api.get("/posts"), "posts", "text") }

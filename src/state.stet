@@ -1,6 +1,7 @@
 // The stored data, and the rules that every change to it has to follow.
 import server/saved_state { Tx }
 import server/store
+import ./message { Message }
 import ./profile { Profile }
 import ./roster { Roster }
 
@@ -23,6 +24,18 @@ pub InvitationIndexes is store.Indexes<Text, Invitation> {
   fn add_keys(edit self, _hash: Text, invitation: Invitation) { @practice.add(invitation.practice) }
 }
 
+pub data PostIndexes {
+  audience: store.Index<(Text, Int, Int)>,  // practice, circle and version
+  author: store.Index<(Text, Moment)>,
+}
+
+pub PostIndexes is store.Indexes<(Text, Text), Message> {
+  fn add_keys(edit self, _key: (Text, Text), post: Message) {
+    @audience.add((post.practice, post.audience.circle, post.audience.version))
+    @author.add((post.author, post.at))
+  }
+}
+
 pub type State {
   pub practices: store.Table<Text, Practice> = store.Table(),
 
@@ -36,6 +49,9 @@ pub type State {
 
   // By the client who named the friend, and then the friend.
   pub friends: store.Table<(Text, Text), Friendship> = store.Table(),
+
+  // By practice and id.
+  pub posts: store.Table<(Text, Text), Message, store.InMemory, PostIndexes> = store.Table(),
 }
 
 pub State is store.Tables
@@ -75,7 +91,7 @@ pub State is saved_state.Stored {
 
   fn rules(before: State, after: State, edit tx: Tx) {
     // A new table won't compile until it's listed here.
-    State { practices, rosters, invitations, clients, friends } = after
+    State { practices, rosters, invitations, clients, friends, posts } = after
     user = tx.user_id
     home = before.practice_of(user) else after.practice_of(user)
 
@@ -88,7 +104,7 @@ pub State is saved_state.Stored {
       and friends.all_changes(before.friends, ((one, other), _, _) => {
         before.practice_of(one) == home and before.practice_of(other) == home
       })
-
+      and posts.all_changes(before.posts, ((practice, _), _, _) => practice == home)
     tx.guard_rule("nobody changes another practice's data", stays_home)
 
     trainer_seats = rosters.all_changes(before.rosters, (id, was, now) => {
@@ -103,5 +119,25 @@ pub State is saved_state.Stored {
     })
 
     tx.guard_rule("only its asker withdraws a request to be kept apart", requests_stand)
+
+    // A roster's own methods keep this. The rule stops one from being replaced by another.
+    seats_are_dated = rosters.all_changes(before.rosters, (_, was, now) => {
+      if was is some(earlier) and now is some(later) { later.follows(earlier) } else { true }
+    })
+
+    tx.guard_rule("a move exposes no earlier post", seats_are_dated)
+
+    posts_are_addressed = posts.all_changes(before.posts, ((practice, _), was, now) => {
+      post = now else return true
+      was is none
+        and post.author == user
+        and post.practice == practice
+        and rosters.get(practice)?.audience_of(user) == post.audience
+    })
+
+    tx.guard_rule(
+      "a post is for its author's present circle, and is never edited",
+      posts_are_addressed,
+    )
   }
 }

@@ -1,12 +1,22 @@
 // These tests break each rule in `State.rules` on purpose. The routes never do, so nothing else
 // would notice if a rule were weakened or removed.
-import ./roster { Move }
+import ./access
+import ./roster { Audience, Move }
 
 const now = Moment.epoch()
 
 fn seat(edit state: State, clients: Str) {
   moves = clients.words().map(client => Move { client, to: 1 })
   state.edit_roster("tess", roster => roster.regroup(moves, now))
+}
+
+fn post(
+  edit state: State,
+  id: Str,
+  author: Str,
+  audience: Audience = Audience { circle: 1, version: 1 },
+) {
+  state.posts.put(("tess", id), Message(access.client(state, author), audience, "Hello", now))
 }
 
 // Tess has Ann, Bo and Cy in a circle, and Di, who is kept apart from Ed. Tom has no clients.
@@ -24,6 +34,7 @@ fn sample() -> State {
 
   seat(edit state, "ann bo cy")
   state.edit_roster("tess", roster => roster.keep_apart("di", "ed"))
+  post(edit state, "first", "ann")
   state
 }
 
@@ -44,6 +55,7 @@ test "nobody changes another practice's data" {
   expect is_allowed(user, state => state.invitations.insert("hash", invitation)) == is_hers
   expect is_allowed(user, state => state.clients.remove("di")) == is_hers
   expect is_allowed(user, state => state.friends.put(("ann", "bo"), Friendship {})) == is_hers
+  expect is_allowed(user, state => state.posts.remove(("tess", "first"))) == is_hers
 }
 
 test "only the trainer puts someone into a circle" {
@@ -56,4 +68,22 @@ test "only its asker withdraws a request to be kept apart" {
   user = each("di", "ed", "tess")
   expect is_allowed(user, state => state.edit_roster("tess", it => it.allow_together("di", "ed")))
     == (user == "di")
+}
+
+test "a roster can't be swapped for one that backdates a seat" {
+  var forged = Roster()
+  for name in ["ann", "bo", "cy", "di"] { forged.activate(name) }
+  forged.keep_apart("di", "ed")
+  forged.regroup(forged.unplaced().map(client => Move { client, to: 1 }), now)
+  expect not is_allowed("tess", state => state.rosters.put("tess", Frozen.of(forged)))
+}
+
+test "a post is for its author's present circle, and is never edited" {
+  expect is_allowed("bo", state => post(edit state, "new", "bo"))
+  expect not is_allowed("bo", state => post(edit state, "new", "ann"))
+  expect not is_allowed("bo", state => post(edit state, "first", "bo"))
+  expect not is_allowed("di", state => post(edit state, "new", "di"))
+
+  wrong = each(Audience { circle: 2, version: 1 }, Audience { circle: 1, version: 2 })
+  expect not is_allowed("bo", state => post(edit state, "new", "bo", wrong))
 }

@@ -1,0 +1,74 @@
+// The updates that clients post to their circles.
+import error
+import json { Json }
+import server/http { Created, Reply, Request, Response, SignedIn }
+import server/verbs { Verbs }
+import ./access { AsClient }
+import ./message { Message, MessageText }
+import ./people { Named }
+import ./state { database, State }
+
+const max_daily_posts = 20
+
+pub fn add_routes(edit router: http.Router<Text>) {
+  router.write("POST /posts", create)
+  router.read("GET /posts", list)
+  router.read("GET /posts/:id", show)
+}
+
+pub data NewMessage is Json { text: MessageText }
+pub data PostView is Json { id: Text, author: Named, at: Moment, text: Text }
+
+// Returns none if the reader may not see this post.
+pub fn view(state: State, reader: AsClient, id: Str, post: Message) -> PostView? {
+  text = try post.text_for(reader)
+  PostView { id, author: people.named(state, post.author), at: post.at, text }
+}
+
+fn create(caller: SignedIn<Text>, request: Request, new: NewMessage) -> Response {
+  database.write(request, caller, (state, tx) => {
+    me = access.active_client(state, tx.user_id)
+    audience = me.roster.audience_of(me.id)
+      else fail error.conflict("you aren't in a circle yet", code: "unplaced")
+    if state.posts.all_by(it => it.author).under(me.id).after((me.id, tx.now - 24h)).count()
+        >= max_daily_posts {
+      fail error.new(429, "you have posted too many updates today", code: "too_many_posts")
+    }
+
+    id = tx.new_id()
+    post = Message(me, audience, new.text, tx.now)
+    shown = view(state, me, id, post) else panic("an author can read their new post")
+    state.posts.insert((me.practice, id), post)
+    Created(shown).respond()
+  })
+}
+
+type PageSize = Int where 1 <= it <= 200
+pub data Paging is http.Query { from: Text = "", limit: PageSize = 50 }
+
+data PostsView { posts: List<PostView>, next: Text? }
+PostsView is Json { writes_null = true }
+
+// The newest come first.
+fn list(caller: SignedIn<Text>, request: Request, paging: Paging) -> PostsView {
+  database.read(request, state => {
+    me = access.active_client(state, caller.id)
+    seat = me.roster.seats.get(me.id) else return PostsView { posts: [], next: none }
+    page = state.posts
+      .all_by(it => it.audience)
+      .under((me.practice, seat.circle))
+      .from((me.practice, seat.circle, seat.since_version))
+      .reversed()
+      .page(paging.from, paging.limit, ((_, id), post) => view(state, me, id, post))
+
+    PostsView { posts: page.items, next: page.next }
+  })
+}
+
+fn show(caller: SignedIn<Text>, request: Request, id: Str) -> PostView {
+  database.read(request, state => {
+    me = access.active_client(state, caller.id)
+    post = error.found(state.posts.get((me.practice, id)))
+    error.found(view(state, me, id, post))
+  })
+}

@@ -1,0 +1,93 @@
+import tasks
+import server/scenarios { day, move_clock }
+import ./scenes { listed, new_trainer, refusal, saying, with_server }
+
+test "a post is read by its circle, and by nobody else" with scenarios {
+  with_server(() => {
+    tess = new_trainer("tess")
+    circle = tess.new_circle(1, "ann bo cy")
+    unplaced = tess.new_client("di")
+    others = [
+      unplaced,
+      tess.new_circle(2, "ed flo gus")[0],
+      new_trainer("tom").new_circle(1, "x y z")[0],
+    ]
+    id = circle[0].post("ran")
+    expect circle.all(mate => mate.reads() == "ran")
+    expect circle[1].api.get("/posts/{id}").text_at("author.name") == "ann"
+    expect others.all(other => other.reads() == "" and other.api.get("/posts/{id}").status() == 404)
+    expect tess.api.get("/posts/{id}").status() == 403
+    expect refusal(unplaced.api.post("/posts", saying("hello"))) == "409 unplaced"
+  })
+}
+
+test "a newcomer reads only what's written after they join, even if the clock goes back"
+    with scenarios {
+  with_server(() => {
+    tess = new_trainer("tess")
+    ann = tess.new_circle(1, "ann bo cy")[0]
+    di = tess.new_client("di")
+    early = ann.post("before")
+    move_clock(-2h)
+    tess.move([di, ann], 1)
+    move_clock(-2h)
+    _ = ann.post("after")
+    expect di.reads() == "after" and ann.reads() == "after before"
+    expect di.api.get("/posts/{early}").status() == 404
+  })
+}
+
+test "someone who comes back doesn't read what was said while they were away" with scenarios {
+  with_server(() => {
+    tess = new_trainer("tess")
+    [ann, bo, ..] = tess.new_circle(1, "ann bo cy di") else panic("there are four")
+    _ = bo.post("with")
+    tess.move([ann], none)
+    _ = bo.post("without")
+    tess.move([ann], 1)
+    _ = bo.post("again")
+    expect ann.reads() == "again"
+  })
+}
+
+test "a circle that reuses a number doesn't inherit the old one's posts" with scenarios {
+  with_server(() => {
+    tess = new_trainer("tess")
+    first = tess.new_circle(1, "ann bo cy")
+    _ = first[0].post("ours")
+    tess.move(first, none)
+    expect tess.new_circle(1, "di ed flo")[0].reads() == ""
+  })
+}
+
+test "posts come in pages, and a client may write twenty in a day" with scenarios {
+  with_server(() => {
+    ann = new_trainer("tess").new_circle(1, "ann bo cy")[0]
+    for i in 1..=20 { _ = ann.post("{i}") }
+    expect refusal(ann.api.post("/posts", saying("21"))) == "429 too_many_posts"
+    move_clock(day)
+    _ = ann.post("21")
+
+    first = ann.api.get("/posts?limit=2")
+    expect listed(first, "posts", "text") == "21 20"
+    expect listed(ann.api.get("/posts?limit=2&from={first.text_at("next")}"), "posts", "text")
+      == "19 18"
+    expect ann.api.post("/posts", saying(each(" ", "a".repeat(2_001)))).status() == 400
+  })
+}
+
+test "whatever fails, an acknowledged post is kept and a retry doesn't save it twice"
+    with scenarios {
+  with_server(() => {
+    ann = new_trainer("tess").new_circle(1, "ann bo cy")[0]
+    keyed = List.filled_by(2, i => ann.api.with_header("idempotency-key", "key-{i}"))
+    replies = simulate(() => tasks.map_index(2, i => keyed[i].post("/posts", saying("ran"))))
+    saved = ann.api.get("/posts")
+    for reply in replies {
+      if reply.end is :status(201) { expect saved.contains(reply.text_at("id")) }
+    }
+
+    expect keyed.all(api => api.post("/posts", saying("ran")).status() == 201)
+    expect ann.reads() == "ran ran"
+  })
+}
