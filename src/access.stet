@@ -1,6 +1,7 @@
 // Who is asking. A handler gets its practice from one of these checks, and never from the request,
 // so it can't be led to another practice's rows.
 import error
+import ./message { Message }
 import ./roster { Roster }
 import ./state { State }
 
@@ -49,4 +50,11 @@ fn check_is_client_of(state: State, practice: Str, id: Str) {
 pub fn AsClient.check_is_other_client(self, state: State, id: Str) {
   check_is_client_of(state, @practice, id)
   error.check(id != @id, "you can't name yourself")
+}
+
+// A post that the client may not read gets 404 too.
+pub fn AsClient.post(self, state: State, id: Str) -> Message {
+  post = error.found(state.posts.get((@practice, id)))
+  if post.text_for(self) is none { fail error.not_found() }
+  post
 }

@@ -13,6 +13,7 @@ import ./circles
 import ./invitations
 import ./me
 import ./posts
+import ./replies
 import ./state { database }
 
 fn add_routes(edit router: http.Router<Text>) {
@@ -21,6 +22,7 @@ fn add_routes(edit router: http.Router<Text>) {
   circles.add_routes(edit router)
   me.add_routes(edit router)
   posts.add_routes(edit router)
+  replies.add_routes(edit router)
   router.health("/healthz", () => true)
 }
 

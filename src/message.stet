@@ -1,7 +1,7 @@
 // An update or a reply. Its text is private to this module, so `text_for` is the only way to it.
 import server/store
 import ./access { AsClient }
-import ./roster { Audience }
+import ./roster { Audience, Roster }
 
 pub type MessageText = Text
   where not it.is_blank() and it.char_count() <= 2_000, "must have 1 to 2,000 characters"
@@ -31,3 +31,6 @@ pub fn Message.text_for(self, reader: AsClient) -> Text? {
 
   @text
 }
+
+// Whether its author is still there to read a reply.
+pub fn Message.reaches_author(self, roster: Roster) -> Bool { roster.may_read(@author, @audience) }

@@ -17,12 +17,13 @@ pub fn add_routes(edit router: http.Router<Text>) {
 }
 
 pub data NewMessage is Json { text: MessageText }
-pub data PostView is Json { id: Text, author: Named, at: Moment, text: Text }
+pub data PostView is Json { id: Text, author: Named, at: Moment, text: Text, reply_count: Int }
 
 // Returns none if the reader may not see this post.
 pub fn view(state: State, reader: AsClient, id: Str, post: Message) -> PostView? {
   text = try post.text_for(reader)
-  PostView { id, author: people.named(state, post.author), at: post.at, text }
+  reply_count = state.replies.count_under((reader.practice, id))
+  PostView { id, author: people.named(state, post.author), at: post.at, text, reply_count }
 }
 
 fn create(caller: SignedIn<Text>, request: Request, new: NewMessage) -> Response {
@@ -30,8 +31,8 @@ fn create(caller: SignedIn<Text>, request: Request, new: NewMessage) -> Response
     me = access.active_client(state, tx.user_id)
     audience = me.roster.audience_of(me.id)
       else fail error.conflict("you aren't in a circle yet", code: "unplaced")
-    if state.posts.all_by(it => it.author).under(me.id).after((me.id, tx.now - 24h)).count()
-        >= max_daily_posts {
+    today = state.posts.all_by(it => it.author).under(me.id).after((me.id, tx.now - 24h)).count()
+    if today >= max_daily_posts {
       fail error.new(429, "you have posted too many updates today", code: "too_many_posts")
     }
 
@@ -68,7 +69,6 @@ fn list(caller: SignedIn<Text>, request: Request, paging: Paging) -> PostsView {
 fn show(caller: SignedIn<Text>, request: Request, id: Str) -> PostView {
   database.read(request, state => {
     me = access.active_client(state, caller.id)
-    post = error.found(state.posts.get((me.practice, id)))
-    error.found(view(state, me, id, post))
+    error.found(view(state, me, id, me.post(state, id)))
   })
 }

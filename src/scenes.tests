@@ -74,3 +74,11 @@ pub fn User.post(self, text: Str) -> Text { @api.post("/posts", saying(text)).te
 
 // The texts of the posts that a client can read, newest first.
 pub fn User.reads(self) -> Text { listed(@api.get("/posts"), "posts", "text") }
+
+pub fn User.try_replying(self, post: Str, text: Str = "Well done") -> Reply {
+  @api.post("/posts/{post}/replies", saying(text))
+}
+
+pub fn User.reply(self, post: Str, text: Str = "Well done") {
+  expect @try_replying(post, text).status() == 201
+}

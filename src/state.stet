@@ -36,6 +36,17 @@ pub PostIndexes is store.Indexes<(Text, Text), Message> {
   }
 }
 
+// `to` is the author of the post.
+pub data PostReply { message: Message, to: Text }
+
+pub data ReplyIndexes { author: store.Index<(Text, Moment)> }
+
+pub ReplyIndexes is store.Indexes<(Text, Text, Text), PostReply> {
+  fn add_keys(edit self, _key: (Text, Text, Text), reply: PostReply) {
+    @author.add((reply.message.author, reply.message.at))
+  }
+}
+
 pub type State {
   pub practices: store.Table<Text, Practice> = store.Table(),
 
@@ -52,6 +63,10 @@ pub type State {
 
   // By practice and id.
   pub posts: store.Table<(Text, Text), Message, store.InMemory, PostIndexes> = store.Table(),
+
+  // By practice, post and id.
+  pub replies: store.Table<(Text, Text, Text), PostReply, store.InMemory, ReplyIndexes> =
+    store.Table(),
 }
 
 pub State is store.Tables
@@ -91,7 +106,7 @@ pub State is saved_state.Stored {
 
   fn rules(before: State, after: State, edit tx: Tx) {
     // A new table won't compile until it's listed here.
-    State { practices, rosters, invitations, clients, friends, posts } = after
+    State { practices, rosters, invitations, clients, friends, posts, replies } = after
     user = tx.user_id
     home = before.practice_of(user) else after.practice_of(user)
 
@@ -105,6 +120,7 @@ pub State is saved_state.Stored {
         before.practice_of(one) == home and before.practice_of(other) == home
       })
       and posts.all_changes(before.posts, ((practice, _), _, _) => practice == home)
+      and replies.all_changes(before.replies, ((practice, _, _), _, _) => practice == home)
     tx.guard_rule("nobody changes another practice's data", stays_home)
 
     trainer_seats = rosters.all_changes(before.rosters, (id, was, now) => {
@@ -138,6 +154,22 @@ pub State is saved_state.Stored {
     tx.guard_rule(
       "a post is for its author's present circle, and is never edited",
       posts_are_addressed,
+    )
+
+    replies_are_addressed = replies.all_changes(before.replies, ((practice, id, _), was, now) => {
+      reply = now else return true
+      post = posts.get((practice, id)) else return false
+      was is none
+        and reply.to == post.author
+        and reply.message.author == user
+        and reply.message.practice == practice
+        and reply.message.audience == post.audience
+        and rosters.get(practice)?.may_read(user, post.audience) == true
+    })
+
+    tx.guard_rule(
+      "a reply is from and for its post's readers, and is never edited",
+      replies_are_addressed,
     )
   }
 }

@@ -87,3 +87,12 @@ test "a post is for its author's present circle, and is never edited" {
   wrong = each(Audience { circle: 2, version: 1 }, Audience { circle: 1, version: 2 })
   expect not is_allowed("bo", state => post(edit state, "new", "bo", wrong))
 }
+
+test "a reply is from and for its post's readers" {
+  (user, circle, post_id) = (each("bo", "di"), each(1, 2), each("first", "missing"))
+  is_sound = user == "bo" and circle == 1 and post_id == "first"
+  expect is_sound == is_allowed(user, state => {
+    reply = Message(access.client(state, user), Audience { circle, version: 1 }, "Hi", now)
+    state.replies.insert(("tess", post_id, "new"), PostReply { message: reply, to: "ann" })
+  })
+}

@@ -1,0 +1,49 @@
+import server/scenarios { day, move_clock }
+import ./scenes { listed, new_trainer, refusal, with_server }
+
+test "circle mates reply to a post, and read the replies in order" with scenarios {
+  with_server(() => {
+    circle = new_trainer("tess").new_circle(1, "ann bo cy")
+    id = circle[0].post("ran")
+    circle[1].reply(id, "great")
+    circle[0].reply(id, "thanks")
+    thread = circle[2].api.get("/posts/{id}/replies")
+    expect listed(thread, "replies", "text") == "great thanks"
+    expect listed(thread, "replies", "author.name") == "bo ann"
+    expect circle[2].api.get("/posts/{id}").int_at("reply_count") == 2
+  })
+}
+
+test "a newcomer can't read or add to an old thread, even one that's still going" with scenarios {
+  with_server(() => {
+    tess = new_trainer("tess")
+    circle = tess.new_circle(1, "ann bo cy")
+    id = circle[0].post("ran")
+    di = tess.new_circle(1, "di")[0]
+    circle[1].reply(id)
+    expect di.api.get("/posts/{id}/replies").status() == 404
+    expect di.try_replying(id).status() == 404
+  })
+}
+
+test "a post stays readable once its author has left, but takes no more replies" with scenarios {
+  with_server(() => {
+    [ann, bo, ..] = new_trainer("tess").new_circle(1, "ann bo cy di") else panic("there are four")
+    id = ann.post("ran")
+    ann.avoid(bo)
+    expect bo.reads() == "ran"
+    expect refusal(bo.try_replying(id)) == "409 author_left"
+  })
+}
+
+test "a client may write a hundred replies in a day" with scenarios {
+  with_server(() => {
+    circle = new_trainer("tess").new_circle(1, "ann bo cy")
+    id = circle[0].post("ran")
+    for _ in 0..100 { circle[1].reply(id) }
+    expect refusal(circle[1].try_replying(id)) == "429 too_many_replies"
+    circle[2].reply(id)
+    move_clock(day)
+    circle[1].reply(id)
+  })
+}
