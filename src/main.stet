@@ -10,6 +10,7 @@ import server/members
 import server/saved_state
 import ./accounts
 import ./circles
+import ./feed
 import ./invitations
 import ./me
 import ./posts
@@ -23,6 +24,7 @@ fn add_routes(edit router: http.Router<Text>) {
   me.add_routes(edit router)
   posts.add_routes(edit router)
   replies.add_routes(edit router)
+  feed.add_routes(edit router)
   router.health("/healthz", () => true)
 }
 

@@ -39,11 +39,18 @@ pub PostIndexes is store.Indexes<(Text, Text), Message> {
 // `to` is the author of the post.
 pub data PostReply { message: Message, to: Text }
 
-pub data ReplyIndexes { author: store.Index<(Text, Moment)> }
+// Replying to your own post isn't an answer to it.
+pub fn PostReply.is_answer(self) -> Bool { @message.author != @to }
+
+pub data ReplyIndexes {
+  author: store.Index<(Text, Moment)>,
+  recipient: store.Index<(Text, Moment)>,  // only for answers
+}
 
 pub ReplyIndexes is store.Indexes<(Text, Text, Text), PostReply> {
   fn add_keys(edit self, _key: (Text, Text, Text), reply: PostReply) {
     @author.add((reply.message.author, reply.message.at))
+    if reply.is_answer() { @recipient.add((reply.to, reply.message.at)) }
   }
 }
 
