@@ -47,6 +47,10 @@ fn check_is_client_of(state: State, practice: Str, id: Str) {
   if state.clients.get(id)?.practice != practice { fail error.not_found() }
 }
 
+pub fn AsTrainer.check_is_own_client(self, state: State, id: Str) {
+  check_is_client_of(state, @practice, id)
+}
+
 pub fn AsClient.check_is_other_client(self, state: State, id: Str) {
   check_is_client_of(state, @practice, id)
   error.check(id != @id, "you can't name yourself")

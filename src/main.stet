@@ -10,6 +10,7 @@ import server/members
 import server/saved_state
 import ./accounts
 import ./circles
+import ./clients
 import ./feed
 import ./invitations
 import ./me
@@ -20,6 +21,7 @@ import ./state { database }
 fn add_routes(edit router: http.Router<Text>) {
   accounts.add_routes(edit router)
   invitations.add_routes(edit router)
+  clients.add_routes(edit router)
   circles.add_routes(edit router)
   me.add_routes(edit router)
   posts.add_routes(edit router)

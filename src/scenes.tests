@@ -82,3 +82,11 @@ pub fn User.try_replying(self, post: Str, text: Str = "Well done") -> Reply {
 pub fn User.reply(self, post: Str, text: Str = "Well done") {
   expect @try_replying(post, text).status() == 201
 }
+
+pub fn User.set_active(self, client: User, is_active: Bool) {
+  expect @api.put("/clients/{client.id}/active", "\{\"active\":{is_active}}").status() == 200
+}
+
+pub fn User.befriend(self, other: User) {
+  expect @api.put("/me/friends/{other.id}", "").status() == 204
+}

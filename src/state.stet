@@ -99,6 +99,10 @@ pub fn State.friends_of(self, id: Str) -> List<Text> {
   @friends.all().under(id).keys().map(key => copy key.1)
 }
 
+pub fn State.mutual_friends_of(self, id: Str) -> List<Text> {
+  @friends_of(id).filter(friend => @friends.has((friend, id)))
+}
+
 // The practice that someone runs or is a client of.
 fn State.practice_of(self, user: Str) -> Text? {
   if @practices.has(user) { user } else { @clients.get(user)?.practice }
