@@ -13,6 +13,7 @@ import ./circles
 import ./clients
 import ./feed
 import ./invitations
+import ./leaving
 import ./me
 import ./posts
 import ./replies
@@ -27,6 +28,7 @@ fn add_routes(edit router: http.Router<Text>) {
   posts.add_routes(edit router)
   replies.add_routes(edit router)
   feed.add_routes(edit router)
+  leaving.add_routes(edit router)
   router.health("/healthz", () => true)
 }
 

@@ -135,6 +135,12 @@ pub fn Roster.deactivate(edit self, client: Str) {
   @active.swap_remove(client)
 }
 
+// For a client whose account is gone, and so can never come back.
+pub fn Roster.forget(edit self, client: Str) {
+  @deactivate(client)
+  @apart.retain(pair => pair.0 != client and pair.1 != client)
+}
+
 // Takes a client out of their circle, and closes the circle if that leaves it too small.
 fn Roster.unseat(edit self, client: Str) {
   claim not @seats.has(client)

@@ -24,6 +24,12 @@ pub InvitationIndexes is store.Indexes<Text, Invitation> {
   fn add_keys(edit self, _hash: Text, invitation: Invitation) { @practice.add(invitation.practice) }
 }
 
+pub data FriendIndexes { friend: store.Index<Text> }
+
+pub FriendIndexes is store.Indexes<(Text, Text), Friendship> {
+  fn add_keys(edit self, key: (Text, Text), _row: Friendship) { @friend.add(key.1) }
+}
+
 pub data PostIndexes {
   audience: store.Index<(Text, Int, Int)>,  // practice, circle and version
   author: store.Index<(Text, Moment)>,
@@ -66,7 +72,7 @@ pub type State {
   pub clients: store.Table<Text, Client, store.InMemory, ClientIndexes> = store.Table(),
 
   // By the client who named the friend, and then the friend.
-  pub friends: store.Table<(Text, Text), Friendship> = store.Table(),
+  pub friends: store.Table<(Text, Text), Friendship, store.InMemory, FriendIndexes> = store.Table(),
 
   // By practice and id.
   pub posts: store.Table<(Text, Text), Message, store.InMemory, PostIndexes> = store.Table(),
@@ -142,7 +148,9 @@ pub State is saved_state.Stored {
 
     requests_stand = rosters.all_changes(before.rosters, (_, was, now) => {
       earlier = was else return true
-      earlier.apart.all(pair => pair.0 == user or now?.apart.has(pair) == true)
+      earlier.apart.all(
+        pair => now?.apart.has(pair) == true or pair.0 == user or not clients.has(pair.1)
+      )
     })
 
     tx.guard_rule("only its asker withdraws a request to be kept apart", requests_stand)

@@ -1,0 +1,78 @@
+// Deleting an account, and then all that its owner wrote.
+import error
+import json { Json }
+import server/account
+import server/http { Request, Response, SignedIn }
+import server/members
+import server/verbs { Verbs }
+import ./access
+import ./state { database, State }
+
+const rows_per_batch = 1_000
+
+pub fn add_routes(edit router: http.Router<Text>) {
+  router.with(members.slow, group => group.write("DELETE /me", leave))
+  router.write("DELETE /clients/:id", dismiss)
+  database.background(edit router, operator => {
+    members.clean_up_removed(operator, database, (state, _, id) => erase_batch(edit state, id))
+  })
+}
+
+data Confirmation is Json { password: account.Password }
+
+fn leave(caller: SignedIn<Text>, request: Request, form: Confirmation) -> Response {
+  members.confirm_password(request, caller, form.password, database)
+  database.write(request, caller, (state, tx) => {
+    user = copy tx.user_id
+    if state.clients.get(user) is some(client) {
+      state.edit_roster(client.practice, roster => roster.deactivate(user))
+    } else {
+      close_practice(edit state, access.trainer(state, user).practice)
+    }
+
+    members.remove_account(edit tx, user, members.as_self(), database)
+    tx.allow_when_full()
+    http.empty(204)
+  })
+}
+
+fn close_practice(edit state: State, practice: Str) {
+  if state.clients.count_by(it => it.practice, practice) > 0 {
+    fail error.conflict("remove your clients first", code: "has_clients")
+  }
+
+  _ = state.invitations.remove_range_by(it => it.practice, :exactly(practice))
+  state.rosters.remove(practice)
+  state.practices.remove(practice)
+}
+
+fn dismiss(caller: SignedIn<Text>, request: Request, id: Str) -> Response {
+  database.write(request, caller, (state, tx) => {
+    me = access.trainer(state, tx.user_id)
+    me.check_is_own_client(state, id)
+    _ = error.found(tx.members.get(id))  // They may be gone already, with rows still to erase.
+    state.edit_roster(me.practice, roster => roster.deactivate(id))
+    members.remove_account(edit tx, id, members.allowed_by_app(), database)
+    tx.allow_when_full()
+    http.empty(204)
+  })
+}
+
+// Erases some of a removed client's rows, and returns whether more may be left. Their own row goes
+// last, because the others refer to it for their name.
+fn erase_batch(edit state: State, id: Str) -> Bool {
+  client = state.clients.get(id) else return false
+
+  // Replies go before posts, so that none is ever left without its post.
+  if state.replies.remove_range_by(it => it.author, :under(id), rows_per_batch).size > 0
+      or state.replies.remove_range_by(it => it.recipient, :under(id), rows_per_batch).size > 0
+      or state.posts.remove_range_by(it => it.author, :under(id), rows_per_batch).size > 0 {
+    return true
+  }
+
+  _ = state.friends.remove_range(:under(id))
+  _ = state.friends.remove_range_by(it => it.friend, :exactly(id))
+  state.edit_roster(client.practice, roster => roster.forget(id))
+  state.clients.remove(id)
+  false
+}

@@ -1,0 +1,51 @@
+import server/scenarios { anonymous, becomes_true, Reply, stored_rows }
+import ./scenes { credentials, listed, new_trainer, refusal, try_joining, User, with_server }
+
+fn try_leaving(user: User, password: Str) -> Reply {
+  user.api.call("DELETE", "/me", json.object().put("password", password).finish())
+}
+
+test "a client who leaves or is dismissed takes all of their rows along" with scenarios {
+  with_server(() => {
+    tess = new_trainer("tess")
+    [ann, bo, ..] = tess.new_circle(1, "ann bo cy di") else panic("there are four")
+    ed = tess.new_client("ed")
+    (by_ann, by_bo) = (ann.post("mine"), bo.post("kept"))
+    for client in [ann, bo] {
+      for post in [by_ann, by_bo] { client.reply(post) }
+    }
+
+    ann.befriend(bo)
+    bo.befriend(ann)
+    ed.avoid(ann)
+    ed.avoid(bo)
+
+    expect try_leaving(ann, "wrong password").status() == 403
+    gone = if each(true, false) {
+      try_leaving(ann, "ann password")
+    } else {
+      tess.api.delete("/clients/{ann.id}")
+    }
+
+    expect gone.status() == 204 and tess.outline() == "bo cy di / ed"
+    expect ann.api.get("/me").status() == 401
+
+    expect becomes_true(1m, () => listed(tess.api.get("/clients"), "clients") == "bo cy di ed")
+    expect bo.reads() == "kept" and listed(ed.api.get("/me"), "apart") == "bo"
+    expect stored_rows("replies").size == 1 and stored_rows("friends").is_empty()
+  })
+}
+
+test "a trainer can leave once they have no clients, and their codes stop working" with scenarios {
+  with_server(() => {
+    tess = new_trainer("tess")
+    (ann, code) = (tess.new_client("ann"), tess.invite())
+    expect new_trainer("tom").api.delete("/clients/{ann.id}").status() == 404
+    expect refusal(try_leaving(tess, "tess password")) == "409 has_clients"
+    expect tess.api.delete("/clients/{ann.id}").status() == 204
+    expect becomes_true(1m, () => tess.api.get("/clients").int_at("clients.size") == 0)
+    expect try_leaving(tess, "tess password").status() == 204
+    expect try_joining(code, "bo").status() == 403
+    expect anonymous().post("/login", credentials("tess")).status() == 401
+  })
+}
