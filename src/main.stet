@@ -17,6 +17,7 @@ import ./leaving
 import ./me
 import ./posts
 import ./replies
+import ./report
 import ./state { database }
 
 fn add_routes(edit router: http.Router<Text>) {
@@ -28,6 +29,7 @@ fn add_routes(edit router: http.Router<Text>) {
   posts.add_routes(edit router)
   replies.add_routes(edit router)
   feed.add_routes(edit router)
+  report.add_routes(edit router)
   leaving.add_routes(edit router)
   router.health("/healthz", () => true)
 }
