@@ -1,0 +1,55 @@
+// Builds the facts for a test of the planner. A client's id is one letter.
+import ./activity { Activity }
+import ./matching { Facts }
+import ./profile { Goal, PartOfDay, Profile, Slot }
+import ./roster { CircleNumber, Limits, Move, Roster }
+
+pub fn ids(letters: Str) -> List<Text> { letters.char_list().map(letter => "{letter}") }
+
+// Circles are numbered from 1, and were formed a month ago. Nobody has posted.
+pub fn world(
+  circles: Str,
+  unplaced: Str = "",
+  limits: Limits = Limits { min: 3, max: 6 },
+) -> Facts {
+  everyone = ids(circles.replace(" ", "") + unplaced)
+  var roster = Roster()
+  roster.set_limits(limits)
+  for id in everyone { roster.activate(id) }
+  for i, circle in circles.words().list() {
+    roster.regroup(
+      ids(circle).map(client => Move { client, to: CircleNumber(i + 1) }),
+      Moment.epoch(),
+    )
+  }
+
+  Facts {
+    roster: Frozen.of(roster),
+    profiles: Map.of(everyone, id => (id, Profile {})),
+    mutual_friends: Set(),
+    activity: Activity {},
+    now: Moment.epoch() + 720h,
+  }
+}
+
+pub fn set_time(edit facts: Facts, letters: Str, time: PartOfDay) {
+  for id in ids(letters) { facts.profiles[id].schedule.add(Slot { day: :sun, time }) }
+}
+
+pub fn set_goal(edit facts: Facts, letters: Str, goal: Goal) {
+  for id in ids(letters) { facts.profiles[id].goals.add(goal) }
+}
+
+pub fn befriend(edit facts: Facts, one: Str, other: Str) {
+  facts.mutual_friends.put((one, other))
+  facts.mutual_friends.put((other, one))
+}
+
+pub fn bond(edit facts: Facts, one: Str, other: Str) {
+  facts.activity.answers[(one, other)] = 2
+  facts.activity.answers[(other, one)] = 2
+}
+
+pub fn keep_apart(edit facts: Facts, asker: Str, others: Str) {
+  facts.roster.edit_value(roster => for other in ids(others) { roster.keep_apart(asker, other) })
+}
