@@ -100,6 +100,15 @@ fn overlap(one: u32, other: u32, points: Int) -> Int {
   if shared == 0 { 0 } else { points * shared / min(one.count_ones(), other.count_ones()) }
 }
 
+pub fn Matches.people(self, is_wanted: fn(Str) -> Bool) -> List<Person> {
+  var found = List<Person>()
+  for person, id in @ids {
+    if is_wanted(id) { found.push(person) }
+  }
+
+  found
+}
+
 pub fn Matches.pair(self, one: Person, other: Person) -> Pair { @pairs[one][other] }
 
 // How well someone suits the others in a group. Likeness is averaged, so that a large circle isn't
@@ -115,6 +124,10 @@ pub fn Matches.fit(self, person: Person, group: [Person]) -> Int {
   }
 
   if others == 0 { 0 } else { likeness / others + ties }
+}
+
+pub fn Matches.party_fit(self, party: [Person], group: [Person]) -> Int {
+  party.sum(person => @fit(person, group)) / party.size
 }
 
 pub fn Matches.clash(self, party: [Person], group: [Person]) -> Bool {

@@ -1,0 +1,48 @@
+// What a plan says, and what carrying it out does to a roster.
+import ./activity { Activity }
+import ./roster { CircleNumber, Move, Roster }
+
+pub type Kind =
+  | place  // Unplaced clients join a circle.
+  | form   // Unplaced clients start a new one.
+
+// Why a client is moved, and what speaks for the circle that they're moved to.
+pub type Reason =
+  | unplaced
+  | shared_schedule
+  | shared_goal
+  | mutual_friend
+  | answer_each_other
+  | lively_circle
+
+pub data PlannedMove { client: Text, from: CircleNumber?, to: CircleNumber, reasons: List<Reason> }
+pub data Change { kind: Kind, moves: List<PlannedMove> }
+
+// Returns the roster after the changes, or none if they'd break its rules or part a bond.
+pub fn carry_out(changes: [Change], before: Roster, activity: Activity, now: Moment) -> Roster? {
+  // Circle mates who have each answered two of the other's posts are still together.
+  claim if result is some(after) {
+    every one, one_seat in before.seats {
+      every other, other_seat in before.seats {
+        if one_seat.circle == other_seat.circle
+            and (activity.answers.get((one, other)) else 0) >= 2
+            and (activity.answers.get((other, one)) else 0) >= 2 {
+          after.circle_of(one) == after.circle_of(other)
+        }
+      }
+    }
+  }
+
+  moves = changes.flat_map(change => change.moves.map(it => Move { client: it.client, to: it.to }))
+  var after = copy before
+  after.regroup(moves, now) catch _ { return none }
+  if keeps_bonds(before, after, activity) { after } else { none }
+}
+
+fn keeps_bonds(before: Roster, after: Roster, activity: Activity) -> Bool {
+  before.seats.all((one, one_seat) => before.seats.all((other, other_seat) => {
+    one_seat.circle != other_seat.circle
+      or not activity.are_bonded(one, other)
+      or after.circle_of(one) == after.circle_of(other)
+  }))
+}
