@@ -17,10 +17,10 @@ pub data Activity {
   answers: Map<(Text, Text), Int> = Map(),
 }
 
-pub fn measure(state: State, practice: Str, now: Moment) -> Activity {
-  roster = state.roster(practice)
+// Measures the posts of these authors, and the answers that active clients gave to them.
+pub fn measure(state: State, roster: Roster, authors: [Text], now: Moment) -> Activity {
   var activity = Activity {}
-  for author in roster.active {
+  for author in authors {
     var tally = Tally {}
     for row in state.posts.all_by(it => it.author).under(author).after((author, now - window)) {
       post = row.value()

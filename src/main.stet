@@ -15,6 +15,7 @@ import ./feed
 import ./invitations
 import ./leaving
 import ./me
+import ./plans
 import ./posts
 import ./replies
 import ./report
@@ -30,6 +31,7 @@ fn add_routes(edit router: http.Router<Text>) {
   replies.add_routes(edit router)
   feed.add_routes(edit router)
   report.add_routes(edit router)
+  plans.add_routes(edit router)
   leaving.add_routes(edit router)
   router.health("/healthz", () => true)
 }

@@ -17,6 +17,10 @@ pub type Reason =
 
 pub data PlannedMove { client: Text, from: CircleNumber?, to: CircleNumber, reasons: List<Reason> }
 pub data Change { kind: Kind, moves: List<PlannedMove> }
+pub data Proposal { made_at: Moment, roster_version: Size, changes: List<Change> }
+
+pub type Decision = pending | approved | rejected
+pub data Plan { id: Text, proposal: Proposal, decision: Decision = :pending }
 
 // Returns the roster after the changes, or none if they'd break its rules or part a bond.
 pub fn carry_out(changes: [Change], before: Roster, activity: Activity, now: Moment) -> Roster? {

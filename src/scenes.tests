@@ -90,3 +90,10 @@ pub fn User.set_active(self, client: User, is_active: Bool) {
 pub fn User.befriend(self, other: User) {
   expect @api.put("/me/friends/{other.id}", "").status() == 204
 }
+
+// Returns the plan's id.
+pub fn User.ask_for_plan(self) -> Text { @api.post("/plans", "").text_at("id") }
+
+pub fn User.try_approving(self, plan: Str) -> Reply { @api.post("/plans/{plan}/approve", "") }
+
+pub fn User.plan_status(self) -> Text { @api.get("/plans/latest").text_at("status") }

@@ -2,6 +2,7 @@
 import server/saved_state { Tx }
 import server/store
 import ./message { Message }
+import ./plan { Plan }
 import ./profile { Profile }
 import ./roster { Roster }
 
@@ -80,6 +81,9 @@ pub type State {
   // By practice, post and id.
   pub replies: store.Table<(Text, Text, Text), PostReply, store.InMemory, ReplyIndexes> =
     store.Table(),
+
+  // By practice. Only the latest is kept.
+  pub plans: store.Table<Text, Plan> = store.Table(),
 }
 
 pub State is store.Tables
@@ -123,7 +127,7 @@ pub State is saved_state.Stored {
 
   fn rules(before: State, after: State, edit tx: Tx) {
     // A new table won't compile until it's listed here.
-    State { practices, rosters, invitations, clients, friends, posts, replies } = after
+    State { practices, rosters, invitations, clients, friends, posts, replies, plans } = after
     user = tx.user_id
     home = before.practice_of(user) else after.practice_of(user)
 
@@ -139,6 +143,9 @@ pub State is saved_state.Stored {
       and posts.all_changes(before.posts, ((practice, _), _, _) => practice == home)
       and replies.all_changes(before.replies, ((practice, _, _), _, _) => practice == home)
     tx.guard_rule("nobody changes another practice's data", stays_home)
+
+    trainer_decides = plans.all_changes(before.plans, (id, _, _) => id == user)
+    tx.guard_rule("only the trainer decides on a plan", trainer_decides)
 
     trainer_seats = rosters.all_changes(before.rosters, (id, was, now) => {
       id == user or (was is some(earlier) and now is some(later) and seats_nobody(earlier, later))

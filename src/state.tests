@@ -1,6 +1,7 @@
 // These tests break each rule in `State.rules` on purpose. The routes never do, so nothing else
 // would notice if a rule were weakened or removed.
 import ./access
+import ./plan { Proposal }
 import ./roster { Audience, Move }
 
 const now = Moment.epoch()
@@ -95,4 +96,11 @@ test "a reply is from and for its post's readers" {
     reply = Message(access.client(state, user), Audience { circle, version: 1 }, "Hi", now)
     state.replies.insert(("tess", post_id, "new"), PostReply { message: reply, to: "ann" })
   })
+}
+
+test "only the trainer decides on a plan" {
+  user = each("tess", "tom", "ann", "")
+  proposal = Proposal { made_at: now, roster_version: 1, changes: [] }
+  approved = Plan { id: "plan", proposal, decision: :approved }
+  expect is_allowed(user, state => state.plans.put("tess", approved)) == (user == "tess")
 }

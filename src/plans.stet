@@ -1,0 +1,141 @@
+// Making a plan from the stored data, and the trainer's decision on it.
+import error
+import json { Json }
+import server/http { Created, Reply, Request, Response, SignedIn }
+import server/saved_state { Tx }
+import server/verbs { Verbs }
+import ./access { AsTrainer }
+import ./activity
+import ./matching { Facts }
+import ./plan { Kind, Plan, Proposal, Reason }
+import ./planner
+import ./roster { CircleNumber, Roster }
+import ./state { database, State }
+
+pub fn add_routes(edit router: http.Router<Text>) {
+  router.write("POST /plans", create)
+  router.read("GET /plans/latest", show)
+  router.write("POST /plans/:id/approve", approve)
+  router.write("POST /plans/:id/reject", reject)
+}
+
+// This can take a while, so don't call it inside a change.
+pub fn propose(state: State, practice: Str, now: Moment) -> Proposal {
+  roster = state.roster(practice)
+  active = roster.active.keys()
+  facts = Facts {
+    roster,
+    profiles: Map.of(active, id => (id, state.client(id).profile)),
+    mutual_friends: Set.of(
+      active.flat_map(id => state.mutual_friends_of(id).map(it => (copy id, copy it)))
+    ),
+    activity: activity.measure(state, roster, active, now),
+    now,
+  }
+
+  Proposal { made_at: now, roster_version: roster.version, changes: planner.propose(facts) }
+}
+
+// Replaces the practice's last plan.
+pub fn save(edit state: State, edit tx: Tx, practice: Str, proposal: Proposal) {
+  state.plans.put(practice, Plan { id: tx.new_id(), proposal })
+}
+
+// The roster that approving would give, or none if the proposal has been overtaken. Its circles may
+// have changed, or a request to be kept apart or a bond may have come since.
+fn outcome(state: State, practice: Str, proposal: Proposal, now: Moment) -> Roster? {
+  roster = state.roster(practice)
+  if roster.version != proposal.roster_version { return none }
+  sources = Set.of(proposal.changes.flat_map(change => change.moves.filter_map(move => move.from)))
+  affected = sources.keys().flat_map(circle => roster.members(circle))
+  plan.carry_out(proposal.changes, roster, activity.measure(state, roster, affected, now), now)
+}
+
+type Status = pending | stale | approved | rejected
+
+// `name` is null if the client's account has since been deleted.
+data MoveView {
+  client: Text,
+  name: Text?,
+  from: CircleNumber?,
+  to: CircleNumber,
+  reasons: List<Reason>,
+}
+
+MoveView is Json { writes_null = true }
+
+data ChangeView { kind: Kind, moves: List<MoveView> }
+data PlanView is Json { id: Text, made_at: Moment, status: Status, changes: List<ChangeView> }
+
+fn latest(state: State, me: AsTrainer) -> Plan { error.found(state.plans.get(me.practice)) }
+
+fn view(state: State, me: AsTrainer, now: Moment) -> PlanView {
+  Plan { id, proposal, decision } = latest(state, me)
+  status: Status = match decision {
+    :approved => :approved
+    :rejected => :rejected
+    :pending => if outcome(state, me.practice, proposal, now) is none { :stale } else { :pending }
+  }
+
+  changes = proposal.changes.map(change => ChangeView {
+    kind: change.kind,
+    moves: change.moves.map(move => MoveView {
+      client: move.client,
+      name: state.clients.get(move.client)?.name,
+      from: move.from,
+      to: move.to,
+      reasons: move.reasons,
+    }),
+  })
+
+  PlanView { id, made_at: proposal.made_at, status, changes }
+}
+
+fn create(caller: SignedIn<Text>, request: Request) -> Response {
+  now = Clock.now()
+  proposal = database.read(request, state => {
+    propose(state, access.trainer(state, caller.id).practice, now)
+  })
+
+  database.write(request, caller, (state, tx) => {
+    me = access.trainer(state, tx.user_id)
+    save(edit state, edit tx, me.practice, proposal)
+    Created(view(state, me, tx.now)).respond()
+  })
+}
+
+fn show(caller: SignedIn<Text>, request: Request) -> PlanView {
+  now = Clock.now()
+  database.read(request, state => view(state, access.trainer(state, caller.id), now))
+}
+
+// A decision names its plan, so that it can't fall on a newer one that the trainer hasn't seen.
+fn undecided(state: State, me: AsTrainer, id: Str) -> Plan {
+  found = latest(state, me)
+  if found.id != id { fail error.not_found() }
+  if found.decision is not :pending {
+    fail error.conflict("you have already decided on this plan", code: "decided")
+  }
+
+  found
+}
+
+fn approve(caller: SignedIn<Text>, request: Request, id: Str) -> Response {
+  database.write(request, caller, (state, tx) => {
+    me = access.trainer(state, tx.user_id)
+    chosen = undecided(state, me, id)
+    after = outcome(state, me.practice, chosen.proposal, tx.now)
+      else fail error.conflict("things have changed, so ask for a new plan", code: "stale")
+    state.rosters.put(me.practice, Frozen.of(after))
+    state.plans.put(me.practice, Plan { ..chosen, decision: :approved })
+    http.json_of(200, view(state, me, tx.now))
+  })
+}
+
+fn reject(caller: SignedIn<Text>, request: Request, id: Str) -> Response {
+  database.write(request, caller, (state, tx) => {
+    me = access.trainer(state, tx.user_id)
+    state.plans.put(me.practice, Plan { ..undecided(state, me, id), decision: :rejected })
+    http.json_of(200, view(state, me, tx.now))
+  })
+}

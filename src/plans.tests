@@ -1,0 +1,88 @@
+import tasks
+import server/scenarios
+import ./scenes { listed, new_trainer, refusal, User, with_server }
+
+fn new_clients(trainer: User, names: Str) -> List<User> {
+  names.words().map(name => trainer.new_client(name))
+}
+
+test "a plan follows the clients' profiles, and moves nobody until it's approved" with scenarios {
+  with_server(() => {
+    tess = new_trainer("tess")
+    expect tess.api.get("/plans/latest").status() == 404
+    for i, client in new_clients(tess, "ann bo cy di ed flo") {
+      time = if i % 2 == 0 { "morning" } else { "evening" }
+      _ = client.api.put("/me/profile", "\{\"schedule\":[\{\"day\":\"mon\",\"time\":\"{time}\"}]}")
+    }
+
+    made = tess.api.post("/plans", "")
+    expect made.status() == 201 and listed(made, "changes", "kind") == "form form"
+    expect made.json_at("changes.0.moves.0.reasons") == `["unplaced","shared_schedule"]`
+    expect tess.outline() == "/ ann bo cy di ed flo"
+
+    expect tess.try_approving(made.text_at("id")).text_at("status") == "approved"
+    expect tess.outline() == "ann cy ed, bo di flo /"
+  })
+}
+
+test "only the trainer's own latest plan can be decided, and only once" with scenarios {
+  with_server(() => {
+    (tess, tom) = (new_trainer("tess"), new_trainer("tom"))
+    ann = new_clients(tess, "ann bo cy")[0]
+    (replaced, id, _) = (tess.ask_for_plan(), tess.ask_for_plan(), tom.ask_for_plan())
+    expect tess.try_approving(replaced).status() == 404
+    expect tom.try_approving(id).status() == 404 and ann.try_approving(id).status() == 403
+    expect tess.api.post("/plans/{id}/reject", "").text_at("status") == "rejected"
+    expect refusal(tess.try_approving(id)) == "409 decided"
+    expect tess.outline() == "/ ann bo cy"
+  })
+}
+
+type Event = apart | inactive | dismissed | limits | moved
+
+test "a plan that has been overtaken is stale" with scenarios {
+  with_server(() => {
+    tess = new_trainer("tess")
+    clients = new_clients(tess, "ann bo cy")
+    id = tess.ask_for_plan()
+    _ = tess.new_client("di")
+    expect tess.plan_status() == "pending"
+
+    match each(Event.all) {
+      :apart => clients[0].avoid(clients[1])
+      :inactive => tess.set_active(clients[0], false)
+      :dismissed => _ = tess.api.delete("/clients/{clients[0].id}")
+      :limits => _ = tess.api.put("/limits", `{"min":4,"max":6}`)
+      :moved => tess.move(clients, 9)
+    }
+
+    before = tess.outline()
+    expect tess.plan_status() == "stale" and refusal(tess.try_approving(id)) == "409 stale"
+    expect tess.outline() == before
+  })
+}
+
+test "a request to be kept apart holds, however it races with an approval" with scenarios {
+  with_server(() => {
+    tess = new_trainer("tess")
+    clients = new_clients(tess, "ann bo cy")
+    id = tess.ask_for_plan()
+    _ = simulate(only: [], () => {
+      tasks.all(() => clients[0].avoid(clients[1]), () => tess.try_approving(id))
+    })
+
+    expect tess.outline() == "/ ann bo cy"
+  })
+}
+
+test "whatever fails, an approval is carried out whole or not at all" with scenarios {
+  with_server(() => {
+    tess = new_trainer("tess")
+    _ = new_clients(tess, "ann bo cy")
+    id = tess.ask_for_plan()
+    reply = simulate(() => tess.try_approving(id))
+    is_approved = tess.plan_status() == "approved"
+    if reply.end is :status(200) { expect is_approved }
+    expect tess.outline() == if is_approved { "ann bo cy /" } else { "/ ann bo cy" }
+  })
+}
