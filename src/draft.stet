@@ -9,10 +9,12 @@ pub type Party = List<Person>
 
 pub data Circle { number: CircleNumber, members: List<Person>, mood: Mood }
 
-// `to` is a position in `Draft.circles`.
-pub data Step { person: Person, to: Size }
+// A position in `Draft.circles`.
+pub type CircleIndex = Int
 
-pub fn steps_to(circle: Size, party: [Person]) -> List<Step> {
+pub data Step { person: Person, to: CircleIndex }
+
+pub fn steps_to(circle: CircleIndex, party: [Person]) -> List<Step> {
   party.map(person => Step { person, to: circle })
 }
 
@@ -24,6 +26,10 @@ pub type Draft {
   pub readonly limits: Limits,
   pub readonly circles: List<Circle>,
   decisions: List<Decision> = [],
+  moved: Set<Person> = Set(),
+  regrouped: Set<CircleIndex> = Set(),  // the circles that a regrouping has changed
+  regroupings: Int = 0,
+  homes: List<CircleIndex?>,  // each person's circle
 }
 
 pub fn Draft.new(take facts: Facts) -> Draft {
@@ -35,7 +41,9 @@ pub fn Draft.new(take facts: Facts) -> Draft {
     mood: facts.activity.mood(roster, number, facts.now),
   })
 
-  Draft { facts, matches, limits: roster.limits, circles }
+  homes =
+    List.filled_by(matches.ids.size, person => circles.find_where(it => it.members.has(person)))
+  Draft { facts, matches, limits: roster.limits, circles, homes }
 }
 
 // Those who were unplaced when the draft began.
@@ -43,7 +51,45 @@ pub fn Draft.unplaced(self) -> List<Person> {
   @matches.people(id => not @facts.roster.seats.has(id))
 }
 
-table mood_points(mood: Mood) -> Int {
+pub fn Draft.circle_of(self, person: Person) -> CircleIndex? { @homes[person] }
+
+pub fn Draft.is_overlooked(self, person: Person) -> Bool {
+  @facts.activity.is_overlooked(@matches.ids[person])
+}
+
+pub fn Draft.may_regroup(self) -> Bool { @regroupings < plan.max_regroupings }
+
+pub fn Draft.unchanged_circles(self) -> List<CircleIndex> {
+  List.filled_by(@circles.size, circle => circle).filter(circle => not @regrouped.has(circle))
+}
+
+// Nobody moves twice in one plan, or before they've settled in.
+pub fn Draft.may_move(self, person: Person) -> Bool {
+  not @moved.has(person)
+    and @facts.roster.seats.get(@matches.ids[person]) is some(seat)
+    and activity.is_settled(seat, @facts.now)
+}
+
+// Those who could leave a circle without parting a bond.
+pub fn Draft.movable_parties(self, circle: CircleIndex) -> List<Party> {
+  @matches.parties(@circles[circle].members).filter(party => party.all(it => @may_move(it)))
+}
+
+pub fn Draft.members_after(self, circle: CircleIndex, steps: [Step]) -> List<Person> {
+  var members = @circles[circle].members.filter(it => not steps.any(step => step.person == it))
+  for step in steps {
+    if step.to == circle { members.push(step.person) }
+  }
+
+  members
+}
+
+// A circle is either within the limits or gone.
+pub fn Draft.can_stand(self, members: [Person]) -> Bool {
+  members.is_empty() or @limits.min <= members.size <= @limits.max
+}
+
+pub table mood_points(mood: Mood) -> Int {
   :lively => 30
   :new    => 0
   :quiet  => -10
@@ -57,8 +103,8 @@ pub fn Draft.appeal(self, circle: Circle, party: [Person]) -> Int? {
 }
 
 // Of two circles that are as good, this picks the smaller.
-pub fn Draft.best_circle(self, circles: [Circle], party: [Person]) -> Size? {
-  var open = List<(Int, Int, Size)>()
+pub fn Draft.best_circle(self, circles: [Circle], party: [Person]) -> CircleIndex? {
+  var open = List<(Int, Int, CircleIndex)>()
   for at, circle in circles {
     if @appeal(circle, party) is some(points) { open.push((-points, circle.members.size, at)) }
   }
@@ -76,7 +122,7 @@ pub fn Draft.form(edit self, founders: [Person]) {
 }
 
 // A party that joins a circle which this draft has formed is listed with its founders.
-pub fn Draft.place(edit self, party: [Person], circle: Size) {
+pub fn Draft.place(edit self, party: [Person], circle: CircleIndex) {
   steps = steps_to(circle, party)
   if @decisions.find_where(it => it.kind is :form and it.steps[0].to == circle) is some(at) {
     @take_steps(steps)
@@ -86,13 +132,24 @@ pub fn Draft.place(edit self, party: [Person], circle: Size) {
   }
 }
 
-fn Draft.decide(edit self, kind: Kind, steps: [Step]) {
+pub fn Draft.decide(edit self, kind: Kind, steps: [Step]) {
+  sources = steps.filter_map(step => @homes[step.person])
+  if not sources.is_empty() {
+    @regroupings += 1
+    @regrouped.extend(sources + steps.map(step => step.to))
+  }
+
   @take_steps(steps)
   @decisions.push(Decision { kind, steps: copy steps })
 }
 
 fn Draft.take_steps(edit self, steps: [Step]) {
-  for step in steps { @circles[step.to].members.push(step.person) }
+  for step in steps {
+    if @homes[step.person] is some(from) { @circles[from].members.retain(it => it != step.person) }
+    @circles[step.to].members.push(step.person)
+    @homes[step.person] = step.to
+    @moved.add(step.person)
+  }
 }
 
 pub fn Draft.changes(self) -> List<Change> {
@@ -110,8 +167,11 @@ pub fn Draft.changes(self) -> List<Change> {
 fn Draft.applies(self, reason: Reason, step: Step) -> Bool {
   circle = @circles[step.to]
   mates = circle.members.filter(it => it != step.person).map(it => @matches.pair(step.person, it))
+  from = @facts.roster.circle_of(@matches.ids[step.person])
   match reason {
-    :unplaced => not @facts.roster.seats.has(@matches.ids[step.person])
+    :unplaced => from is none
+    :quiet_circle => @circles.any(it => it.number == from and it.mood is :quiet)
+    :overlooked => @is_overlooked(step.person)
     :shared_schedule => mates.any(pair => pair.schedule > 0)
     :shared_goal => mates.any(pair => pair.goals > 0)
     :mutual_friend => mates.any(pair => pair.are_friends)

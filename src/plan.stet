@@ -2,13 +2,22 @@
 import ./activity { Activity }
 import ./roster { CircleNumber, Move, Roster }
 
+// How many of a plan's changes may take people out of their circles.
+pub const max_regroupings = 3
+
 pub type Kind =
-  | place  // Unplaced clients join a circle.
-  | form   // Unplaced clients start a new one.
+  | place    // Unplaced clients join a circle.
+  | form     // Unplaced clients start a new one.
+  | move     // Clients leave one circle for another.
+  | swap     // Two circles exchange clients.
+  | merge    // A whole circle joins another.
+  | disband  // A circle's members go to several others.
 
 // Why a client is moved, and what speaks for the circle that they're moved to.
 pub type Reason =
   | unplaced
+  | quiet_circle
+  | overlooked
   | shared_schedule
   | shared_goal
   | mutual_friend

@@ -3,11 +3,20 @@ import ./draft { Draft }
 import ./matching { Facts }
 import ./placing
 import ./plan { Change }
+import ./regrouping
 
 pub fn propose(facts: Facts) -> List<Change> {
+  claim result.count(change => change.moves.any(move => move.from is not none)) <= 3
+
   var draft = Draft(facts)
   _ = placing.place_unplaced(edit draft)
+  regrouping.regroup(edit draft)
   changes = draft.changes()
+  if changes.count(change => change.moves.any(move => move.from is not none))
+      > plan.max_regroupings {
+    panic("the planner proposes only a few regroupings")
+  }
+
   if plan.carry_out(changes, facts.roster, facts.activity, facts.now) is none {
     panic("the planner only proposes what can be carried out")
   }

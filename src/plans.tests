@@ -1,5 +1,5 @@
 import tasks
-import server/scenarios
+import server/scenarios { day, move_clock }
 import ./scenes { listed, new_trainer, refusal, User, with_server }
 
 fn new_clients(trainer: User, names: Str) -> List<User> {
@@ -84,5 +84,32 @@ test "whatever fails, an approval is carried out whole or not at all" with scena
     is_approved = tess.plan_status() == "approved"
     if reply.end is :status(200) { expect is_approved }
     expect tess.outline() == if is_approved { "ann bo cy /" } else { "/ ann bo cy" }
+  })
+}
+
+test "a plan moves someone whom nobody answers, unless a bond forms first" with scenarios {
+  with_server(() => {
+    tess = new_trainer("tess")
+    [ann, bo, _, di] = tess.new_circle(1, "ann bo cy di") else panic("there are four")
+    [ed, flo, _] = tess.new_circle(2, "ed flo gus") else panic("there are three")
+    for _ in 0..4 {
+      bo.reply(ann.post("ran"))
+      flo.reply(ed.post("swam"))
+    }
+
+    ignored = [di.post("hello?"), di.post("anyone?")]
+    move_clock(day * 14)
+    id = tess.ask_for_plan()
+    if each(true, false) {
+      expect tess.try_approving(id).status() == 200
+      expect tess.outline() == "ann bo cy, di ed flo gus /" and di.reads() == ""
+    } else {
+      for post in ignored {
+        ann.reply(post)
+        di.reply(ann.post("ran"))
+      }
+
+      expect refusal(tess.try_approving(id)) == "409 stale"
+    }
   })
 }

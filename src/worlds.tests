@@ -1,5 +1,5 @@
 // Builds the facts for a test of the planner. A client's id is one letter.
-import ./activity { Activity }
+import ./activity { Activity, Tally }
 import ./matching { Facts }
 import ./profile { Goal, PartOfDay, Profile, Slot }
 import ./roster { CircleNumber, Limits, Move, Roster }
@@ -52,4 +52,15 @@ pub fn bond(edit facts: Facts, one: Str, other: Str) {
 
 pub fn keep_apart(edit facts: Facts, asker: Str, others: Str) {
   facts.roster.edit_value(roster => for other in ids(others) { roster.keep_apart(asker, other) })
+}
+
+// Each of these has had three posts answered.
+pub fn enliven(edit facts: Facts, letters: Str) {
+  for id in ids(letters) { facts.activity.tallies[id] = Tally { posts: 3, answered: 3 } }
+}
+
+pub fn overlook(edit facts: Facts, letters: Str) {
+  for id in ids(letters) {
+    facts.activity.tallies[id] = Tally { posts: 2, unanswered: 2 }
+  }
 }
