@@ -159,12 +159,12 @@ pub fn Draft.changes(self) -> List<Change> {
       client: @matches.ids[step.person],
       from: @facts.roster.circle_of(@matches.ids[step.person]),
       to: @circles[step.to].number,
-      reasons: Reason.all.filter(reason => @applies(reason, step)),
+      reasons: Reason.all.filter(reason => @applies(reason, decision.kind, step)),
     }),
   })
 }
 
-fn Draft.applies(self, reason: Reason, step: Step) -> Bool {
+fn Draft.applies(self, reason: Reason, kind: Kind, step: Step) -> Bool {
   circle = @circles[step.to]
   mates = circle.members.filter(it => it != step.person).map(it => @matches.pair(step.person, it))
   from = @facts.roster.circle_of(@matches.ids[step.person])
@@ -172,6 +172,7 @@ fn Draft.applies(self, reason: Reason, step: Step) -> Bool {
     :unplaced => from is none
     :quiet_circle => @circles.any(it => it.number == from and it.mood is :quiet)
     :overlooked => @is_overlooked(step.person)
+    :makes_up_numbers => kind is :form and from is not none
     :shared_schedule => mates.any(pair => pair.schedule > 0)
     :shared_goal => mates.any(pair => pair.goals > 0)
     :mutual_friend => mates.any(pair => pair.are_friends)

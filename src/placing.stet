@@ -2,8 +2,7 @@
 import ./draft { Draft, Party }
 import ./matching { Person }
 
-// Returns those for whom there's no circle.
-pub fn place_unplaced(edit draft: Draft) -> List<Person> {
+pub fn place_unplaced(edit draft: Draft) {
   // A chain of bonds may be too long for one circle, or link two people who are kept apart.
   var waiting = draft.matches.parties(draft.unplaced()).flat_map(party => {
     can_share = party.size <= draft.limits.max and not draft.matches.clash(party, party)
@@ -15,7 +14,11 @@ pub fn place_unplaced(edit draft: Draft) -> List<Person> {
   // It's better to be placed without one's party than not at all.
   waiting = waiting.flat_map(party => split_up(party))
   place(edit draft, edit waiting)
-  waiting.flat_map(party => party)
+
+  // Borrowing frees seats too, which may suit those who are still left.
+  while draft.may_regroup() and form_circle(edit draft, edit waiting, may_borrow: true) {
+    fill_seats(edit draft, edit waiting)
+  }
 }
 
 fn split_up(party: Party) -> List<Party> { party.map(person => List.filled(1, person)) }
@@ -66,10 +69,11 @@ fn fill_seats(edit draft: Draft, edit waiting: List<Party>) {
 }
 
 // Forms one circle around the party that's hardest to place. Returns false if none can be formed.
-fn form_circle(edit draft: Draft, edit waiting: List<Party>) -> Bool {
+fn form_circle(edit draft: Draft, edit waiting: List<Party>, may_borrow: Bool = false) -> Bool {
   candidates = size_up(draft, waiting).sorted_by(it => (it.prospect, -it.clashes))
   for first in candidates {
-    founders = gather(draft, first.party, candidates)
+    var founders = gather(draft, first.party, candidates)
+    if may_borrow { borrow(draft, edit founders) }
     if founders.size < draft.limits.min { continue }
     draft.form(founders)
     waiting.retain(party => not founders.has(party[0]))
@@ -83,15 +87,36 @@ fn form_circle(edit draft: Draft, edit waiting: List<Party>) -> Bool {
 fn gather(draft: Draft, first: Party, candidates: [Candidate]) -> List<Person> {
   var founders = copy first
   while founders.size < draft.limits.min {
-    able = candidates.filter(it => {
-      not founders.has(it.party[0])
-        and founders.size + it.party.size <= draft.limits.max
-        and not draft.matches.clash(it.party, founders)
-    })
-
+    able = candidates.filter(it => can_join(draft, it.party, founders))
     best = able.max_by(it => draft.matches.party_fit(it.party, founders) - it.prospect) else break
     founders.extend(best.party)
   }
 
   founders
+}
+
+// Makes up the numbers with people whose own circles can spare them, and who lose least by leaving.
+fn borrow(draft: Draft, edit founders: List<Person>) {
+  spare = draft.unchanged_circles().flat_map(circle => {
+    draft.movable_parties(circle).map(party => (draft.circles[circle].members, party))
+  })
+
+  while founders.size < draft.limits.min {
+    able = spare.filter(((home, party)) => {
+      home.count(person => not founders.has(person)) - party.size >= draft.limits.min
+        and can_join(draft, party, founders)
+    })
+
+    (_, best) = able.max_by(((home, party)) => {
+      draft.matches.party_fit(party, founders) - draft.matches.party_fit(party, home)
+    }) else break
+
+    founders.extend(best)
+  }
+}
+
+fn can_join(draft: Draft, party: Party, founders: [Person]) -> Bool {
+  not founders.has(party[0])
+    and founders.size + party.size <= draft.limits.max
+    and not draft.matches.clash(party, founders)
 }

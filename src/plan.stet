@@ -7,7 +7,7 @@ pub const max_regroupings = 3
 
 pub type Kind =
   | place    // Unplaced clients join a circle.
-  | form     // Unplaced clients start a new one.
+  | form     // Unplaced clients start a new one, if need be with others to make up the numbers.
   | move     // Clients leave one circle for another.
   | swap     // Two circles exchange clients.
   | merge    // A whole circle joins another.
@@ -18,6 +18,7 @@ pub type Reason =
   | unplaced
   | quiet_circle
   | overlooked
+  | makes_up_numbers
   | shared_schedule
   | shared_goal
   | mutual_friend

@@ -9,7 +9,7 @@ pub fn propose(facts: Facts) -> List<Change> {
   claim result.count(change => change.moves.any(move => move.from is not none)) <= 3
 
   var draft = Draft(facts)
-  _ = placing.place_unplaced(edit draft)
+  placing.place_unplaced(edit draft)
   regrouping.regroup(edit draft)
   changes = draft.changes()
   if changes.count(change => change.moves.any(move => move.from is not none))

@@ -1,4 +1,5 @@
-import ./roster { Limits }
+import ./profile { PartOfDay }
+import ./roster { Limits, Move }
 import ./worlds { befriend, bond, enliven, keep_apart, overlook, set_goal, set_time, world }
 
 // The circles after the plan and then the unplaced, as in "abc def / g".
@@ -112,4 +113,90 @@ test "full quiet circles swap their misfits" {
 test "a plan has three regroupings at most, but places everyone" {
   facts = world("abc def ghi jkl mno pqr stu vwx", "A")
   expect kinds(facts) == "place merge merge merge"
+}
+
+test "when every circle is full, a newcomer starts one with people who can be spared" {
+  var facts = world("abcdef", "x")
+  enliven(edit facts, "abcdef")
+  bond(edit facts, "a", "b")
+  keep_apart(edit facts, "x", "c")
+  set_time(edit facts, "acefx", :evening)
+  expect outcome(facts) == "abcd efx /"
+  expect propose(facts)[0].moves[1].reasons == [:makes_up_numbers, :shared_schedule]
+  facts.now = Moment.epoch()
+  expect outcome(facts) == "abcdef / x"
+}
+
+type Who = Int where 0 <= it < 16
+type Few = Int where 0 <= it <= 3
+
+type Event =
+  // The trainer tries to seat a run of clients, early or late in the month.
+  | gathers(Who, Few, Few)
+  | avoids(Who, Who)
+  | bonds(Who, Who)
+  | befriends(Who, Who)
+  | trains(Who, PartOfDay)
+  | thrives(Who)
+  | is_ignored(Who)
+  | pauses(Who)
+
+const letters = "abcdefghijklmnop"
+
+fn letter(who: Int) -> Text { "{Char(letters[who % letters.size])}" }
+
+fn world_after(smallest: Few, spread: Few, events: [Event]) -> Facts {
+  min = smallest + 2
+  var facts = world("", letters, Limits { min, max: min + spread })
+  for event in events {
+    match event {
+      :gathers(first, extra, lateness) => {
+        moves = List.filled_by(min + extra, i => Move { client: letter(first + i), to: first + 1 })
+        at = Moment.epoch() + 150h * lateness
+        facts.roster.edit_value(roster => roster.regroup(moves, at)) catch _ {}
+      }
+      :avoids(one, other) => if one != other { keep_apart(edit facts, letter(one), letter(other)) }
+      :bonds(one, other) => if one != other { bond(edit facts, letter(one), letter(other)) }
+      :befriends(one, other) => if one != other { befriend(edit facts, letter(one), letter(other)) }
+      :trains(who, time) => set_time(edit facts, letter(who), time)
+      :thrives(who) => enliven(edit facts, letter(who))
+      :is_ignored(who) => overlook(edit facts, letter(who))
+      :pauses(who) => facts.roster.edit_value(roster => roster.deactivate(letter(who)))
+    }
+  }
+
+  facts
+}
+
+// This replays the plan on a plain Map, and uses nothing of the planner's own check.
+test "no plan does harm" (smallest: Few, spread: Few, events: List<Event>) {
+  facts = world_after(smallest, spread, events)
+  before = facts.roster
+  changes = propose(facts)
+  var circles = Map.of_pairs(before.seats.map((id, seat) => (copy id, seat.circle)))
+  var moved = Set<Text>()
+  for move in changes.flat_map(change => change.moves) {
+    expect moved.add(move.client) and before.active.has(move.client)
+    expect circles.get(move.client) == move.from and move.from != move.to
+    expect not move.reasons.is_empty()
+    if before.seats.get(move.client) is some(seat) { expect facts.now - seat.joined_at >= 24h * 14 }
+    circles[move.client] = move.to
+  }
+
+  for _, circle in circles {
+    expect before.limits.min <= circles.count((_, it) => it == circle) <= before.limits.max
+  }
+
+  for (one, other) in before.apart {
+    expect not circles.has(one) or circles.get(one) != circles.get(other)
+  }
+
+  for (one, other), _ in facts.activity.answers {
+    if before.seats.has(one) and before.circle_of(one) == before.circle_of(other) {
+      expect circles.get(one) == circles.get(other)
+    }
+  }
+
+  // With nobody to keep apart, there's no excuse for leaving out enough people for a circle.
+  if before.apart.is_empty() { expect before.active.size - circles.size < before.limits.min }
 }
