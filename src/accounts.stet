@@ -3,6 +3,7 @@ import server/http { Anyone, NoLimit, Request, Response, SignedIn }
 import server/members
 import server/saved_state { Draft }
 import server/verbs { Verbs }
+import ./monthly
 import ./roster { Roster }
 import ./state { database, Practice }
 
@@ -21,6 +22,7 @@ fn sign_up_trainer(_: Anyone<NoLimit>, request: Request) -> Response {
   members.sign_up_and_log_in(request, login, database, (Draft { state, tx }, member) => {
     state.practices.insert(tx.user_id, Practice { trainer_name: member.name })
     state.rosters.insert(tx.user_id, Frozen.of(Roster()))
+    monthly.schedule(edit state, tx.user_id, tx.now)
     member.to_member().to_response(201)
   })
 }

@@ -42,6 +42,7 @@ fn close_practice(edit state: State, practice: Str) {
   }
 
   _ = state.invitations.remove_range_by(it => it.practice, :exactly(practice))
+  state.plan_dates.remove(practice)
   state.plans.remove(practice)
   state.rosters.remove(practice)
   state.practices.remove(practice)

@@ -15,6 +15,7 @@ import ./feed
 import ./invitations
 import ./leaving
 import ./me
+import ./monthly
 import ./plans
 import ./posts
 import ./replies
@@ -32,6 +33,7 @@ fn add_routes(edit router: http.Router<Text>) {
   feed.add_routes(edit router)
   report.add_routes(edit router)
   plans.add_routes(edit router)
+  monthly.add_jobs(edit router)
   leaving.add_routes(edit router)
   router.health("/healthz", () => true)
 }

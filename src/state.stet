@@ -61,6 +61,13 @@ pub ReplyIndexes is store.Indexes<(Text, Text, Text), PostReply> {
   }
 }
 
+pub data PlanDate { due_at: Moment }
+pub data PlanDateIndexes { due: store.Due }
+
+pub PlanDateIndexes is store.Indexes<Text, PlanDate> {
+  fn add_keys(edit self, _practice: Text, date: PlanDate) { @due.add(date.due_at) }
+}
+
 pub type State {
   pub practices: store.Table<Text, Practice> = store.Table(),
 
@@ -84,6 +91,9 @@ pub type State {
 
   // By practice. Only the latest is kept.
   pub plans: store.Table<Text, Plan> = store.Table(),
+
+  // By practice: when its next monthly plan is due.
+  pub plan_dates: store.Table<Text, PlanDate, store.InMemory, PlanDateIndexes> = store.Table(),
 }
 
 pub State is store.Tables
@@ -124,10 +134,12 @@ fn seats_nobody(before: Roster, after: Roster) -> Bool {
 
 pub State is saved_state.Stored {
   keeps_members = true
+  keeps_jobs = true
 
   fn rules(before: State, after: State, edit tx: Tx) {
     // A new table won't compile until it's listed here.
-    State { practices, rosters, invitations, clients, friends, posts, replies, plans } = after
+    State { practices, rosters, invitations, clients, friends, posts, replies, plans, plan_dates } =
+      after
     user = tx.user_id
     home = before.practice_of(user) else after.practice_of(user)
 
@@ -144,7 +156,16 @@ pub State is saved_state.Stored {
       and replies.all_changes(before.replies, ((practice, _, _), _, _) => practice == home)
     tx.guard_rule("nobody changes another practice's data", stays_home)
 
-    trainer_decides = plans.all_changes(before.plans, (id, _, _) => id == user)
+    // The monthly job has no user. It may set a date and propose a plan, and nothing else.
+    is_job = user == ""
+    trainer_decides = plan_dates.all_changes(
+      before.plan_dates,
+      (id, _, now) => id == user or (is_job and now is not none),
+    )
+      and plans.all_changes(
+        before.plans,
+        (id, _, now) => id == user or (is_job and now?.decision == :pending),
+      )
     tx.guard_rule("only the trainer decides on a plan", trainer_decides)
 
     trainer_seats = rosters.all_changes(before.rosters, (id, was, now) => {

@@ -103,4 +103,10 @@ test "only the trainer decides on a plan" {
   proposal = Proposal { made_at: now, roster_version: 1, changes: [] }
   approved = Plan { id: "plan", proposal, decision: :approved }
   expect is_allowed(user, state => state.plans.put("tess", approved)) == (user == "tess")
+
+  may_propose = user == "tess" or user == ""
+  pending = Plan { id: "plan", proposal }
+  expect is_allowed(user, state => state.plans.put("tess", pending)) == may_propose
+  expect is_allowed(user, state => state.plan_dates.put("tess", PlanDate { due_at: now }))
+    == may_propose
 }
