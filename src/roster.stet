@@ -160,6 +160,14 @@ pub fn Roster.keep_apart(edit self, asker: Str, other: Str) {
   require asker != other
   claim @apart.has((asker, other))
 
+  // Nobody else loses their seat, unless the asker's leaving makes the circle too small.
+  claim every client, seat in old @seats {
+    @seats.get(client) == seat
+      or ((old self).circle_of(asker) == seat.circle
+        and (old self).circle_of(other) == seat.circle
+        and (client == asker or size_of(old @seats, seat.circle) == @limits.min))
+  }
+
   if @circle_of(asker) == @circle_of(other) { @unseat(asker) }
   @apart.put((asker, other))
 }
@@ -180,6 +188,12 @@ pub fn Roster.set_limits(edit self, limits: Limits) {
 // circle, or swap two people between full ones.
 pub fn Roster.regroup(edit self, moves: [Move], now: Moment) {
   claim if fails { identical(self, old self) }
+  claim identical(@active, old @active) and identical(@apart, old @apart) and @limits == old @limits
+
+  // Nobody else's seat changes.
+  claim every client: Text {
+    moves.any(move => move.client == client) or @seats.get(client) == (old @seats).get(client)
+  }
 
   var seats = copy @seats
   for move in moves {

@@ -166,13 +166,15 @@ pub State is saved_state.Stored {
         before.plans,
         (id, _, now) => id == user or (is_job and now?.decision == :pending),
       )
-    tx.guard_rule("only the trainer decides on a plan", trainer_decides)
+    kept_trainer_decides = tx.keeps_rule("only the trainer decides on a plan", trainer_decides)
+    proved require kept_trainer_decides
 
     trainer_seats = rosters.all_changes(before.rosters, (id, was, now) => {
       id == user or (was is some(earlier) and now is some(later) and seats_nobody(earlier, later))
     })
 
-    tx.guard_rule("only the trainer puts someone into a circle", trainer_seats)
+    kept_trainer_seats = tx.keeps_rule("only the trainer puts someone into a circle", trainer_seats)
+    proved require kept_trainer_seats
 
     requests_stand = rosters.all_changes(before.rosters, (_, was, now) => {
       earlier = was else return true
@@ -188,7 +190,8 @@ pub State is saved_state.Stored {
       if was is some(earlier) and now is some(later) { later.follows(earlier) } else { true }
     })
 
-    tx.guard_rule("a move exposes no earlier post", seats_are_dated)
+    kept_seats_are_dated = tx.keeps_rule("a move exposes no earlier post", seats_are_dated)
+    proved require kept_seats_are_dated
 
     posts_are_addressed = posts.all_changes(before.posts, ((practice, _), was, now) => {
       post = now else return true
@@ -198,10 +201,11 @@ pub State is saved_state.Stored {
         and rosters.get(practice)?.audience_of(user) == post.audience
     })
 
-    tx.guard_rule(
+    kept_posts_are_addressed = tx.keeps_rule(
       "a post is for its author's present circle, and is never edited",
       posts_are_addressed,
     )
+    proved require kept_posts_are_addressed
 
     replies_are_addressed = replies.all_changes(before.replies, ((practice, id, _), was, now) => {
       reply = now else return true
@@ -214,9 +218,10 @@ pub State is saved_state.Stored {
         and rosters.get(practice)?.may_read(user, post.audience) == true
     })
 
-    tx.guard_rule(
+    kept_replies_are_addressed = tx.keeps_rule(
       "a reply is from and for its post's readers, and is never edited",
       replies_are_addressed,
     )
+    proved require kept_replies_are_addressed
   }
 }
