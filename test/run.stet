@@ -1,31 +1,113 @@
-// Runs the built server on real sockets and files. It starts in an empty folder, with the program's
-// path in PROGRAM and its address in URL.
+// Runs the largest practice through the built server, on real sockets and files. It starts in an
+// empty folder, with the program's path in PROGRAM and its address in URL.
+import error
 import exec
 import json { Json }
 import settings
+import tasks
 import web
 
-data Login is Json { name: Text, password: Text }
 data Account is Json { id: Text, token: Text }
+data Created is Json { id: Text }
+data Invitation is Json { code: Text }
+data Named is Json { id: Text }
+data Circle is Json { members: List<Named> }
+data Circles is Json { circles: List<Circle>, unplaced: List<Named> }
+data Post is Json { text: Text, reply_count: Int }
+data Entry is Json { member: Named, posts: List<Post> }
+data Feed is Json { entries: List<Entry> }
+data Tally is Json { posts: Int, answered: Int }
+data Report is Json { clients: List<Tally> }
+
+const client_count = 500
+const circle_size = 12
+const daily_posts = 20
+const longest_message = 2_000
+const callers_at_once = 4
 
 // Starts the server, and waits until it says that it's ready.
 fn start() -> exec.Child {
   program = settings.program("PROGRAM") else panic("PROGRAM isn't set")
-  options = exec.Start { output: :pipe, error: :inherit, overrides: exec.any_environment() }
+  options = exec.Start { output: :pipe, error: :discard, overrides: exec.any_environment() }
   :started(server) = exec.start(program, options) else panic("the server didn't start")
   if Exec.stream(server, :output)?.next() is none { panic("the server didn't start") }
   server
 }
 
-fn main() {
+fn api_for(account: Account?) -> web.Client {
   url = settings.url("URL") else panic("URL isn't set")
-  api = web.Client { site: web.site(url) }
-  var server = start()
-  login = json.encode(Login { name: "tess", password: "a long password" })
-  trainer = api.post_json<Account>("/trainers", login)
+  web.Client {
+    site: web.site(url),
+    auth: account.map(it => web.bearer_from_secret(copy it.token, url)),
+  }
+}
 
+fn put(api: web.Client, path: Url, body: Str = "\{}") {
+  _ = api.request(path, web.Request { method: "PUT", body: :json(body) })
+}
+
+fn join(trainer: web.Client, name: Str) -> Account {
+  code = trainer.post_json<Invitation>("/invitations", "\{}").code
+  form = json.object().put("code", code).put("name", name).put("password", "a long password")
+  api_for(none).post_json<Account>("/join", form.finish())
+}
+
+fn fill_practice(trainer: web.Client) -> List<Account> {
+  clients = tasks
+    .map_index(callers_at_once, caller => {
+      List.filled_by(client_count / callers_at_once, i => join(trainer, "client{caller}x{i}"))
+    })
+    .flat_map(batch => batch)
+
+  for i, client in clients {
+    api = api_for(client)
+    put(api, "/me/apart/{clients[(i + 1) % client_count].id}")
+    put(api, "/me/friends/{clients[(i + client_count / 2) % client_count].id}")
+  }
+
+  clients
+}
+
+// Everyone posts as much as they may. The first member's last post is answered.
+fn chat(members: [Account]) {
+  message = json.object().put("text", "🏃".repeat(longest_message)).finish()
+  posts = members.map(member => {
+    List.filled_by(daily_posts, _ => api_for(member).post_json<Created>("/posts", message).id)
+  })
+
+  _ = api_for(members[1]).post_json<Created>("/posts/{posts[0][daily_posts - 1]}/replies", message)
+}
+
+fn main() {
+  var server = start()
+  login = json.object().put("name", "tess").put("password", "a long password").finish()
+  trainer = api_for(api_for(none).post_json<Account>("/trainers", login))
+  put(trainer, "/limits", "\{\"min\":{circle_size - 2},\"max\":{circle_size}}")
+  clients = fill_practice(trainer)
+
+  // This is refused, or else the count below is wrong.
+  _ = join(trainer, "extra") catch error.Error { code: "409", .. } { clients[0] }
+
+  plan = trainer.post_json<Created>("/plans", "\{}")
+  _ = trainer.post_json<Created>("/plans/{plan.id}/approve", "\{}")
+  roster = trainer.get_json<Circles>("/circles")
+  if roster.circles.sum(circle => circle.members.size) != client_count
+      or not roster.unplaced.is_empty() {
+    panic("the circles should hold exactly as many as may join")
+  }
+
+  largest = roster.circles.max_by(circle => circle.members.size) else panic("there's a circle")
+  members = clients.filter(client => largest.members.any(member => member.id == client.id))
+  chat(members)
+
+  // All of that is really on the disk.
   _ = exec.stop(server, :kill, 0s)
   server = start()
-  if api.post_json<Account>("/login", login).id != trainer.id { panic("the trainer is lost") }
+  if trainer.get_json<Circles>("/circles") != roster { panic("the circles have changed") }
+  feed = api_for(members[1]).get_json<Feed>("/feed").entries
+  if feed.last()?.member.id != members[0].id { panic("the one who was answered should be last") }
+  if feed.any(entry => entry.posts.size != daily_posts) { panic("a post is lost") }
+  tallies = trainer.get_json<Report>("/activity").clients
+  if tallies.sum(tally => tally.answered) != 1 { panic("one post was answered") }
   if exec.stop(server, :term, 10s) is not :exited(0) { panic("the server didn't stop cleanly") }
 }
