@@ -8,7 +8,12 @@ The spec doesn't settle these. Each has the answer that the program gives today.
   listed as unplaced, since the spec allows no circle outside the limits.
 - **May the trainer read the posts?** No, because the circles are private. The trainer sees counts.
 - **May someone still read a circle that they've left?** No, not even their own posts. If they come
-  back, they read only what's written from then on.
+  back, they read only what's written from then on. So a merger keeps only the host circle's posts.
+- **Who learns of a request to be kept apart?** The trainer, but not the other person. It ends if
+  either account is deleted, so someone who is invited back under a new account has to be named again.
+- **May clients see who else their trainer has?** Active clients see each other's names, since they
+  need them to name a friend, or someone to be kept apart from, before they're placed.
+- **Who may become a trainer?** Anyone who can reach the server.
 
 ## What must always hold
 1. Every active client is in one circle within the size limits, or is listed as unplaced.
@@ -18,3 +23,49 @@ The spec doesn't settle these. Each has the answer that the program gives today.
 5. A plan makes only a few changes, and never parts circle mates who really answer each other.
 6. My feed starts with the circle mate who has gone longest without a reply.
 7. One trainer's clients, circles and plans are out of reach of every other trainer and their clients.
+
+## Other rules
+Measuring
+- Only posts of the past 30 days count. One is answered once someone other than its author replies,
+  and is unanswered if nobody has after two days.
+- A client's and a circle's counts cover only what members wrote since they joined that circle. Who
+  answers whom is counted across circles, and only among active clients.
+- Two people really answer each other (a *bond*) if each has answered two of the other's posts.
+- A client is *overlooked* if two or more of their posts are unanswered, and fewer are answered.
+- A circle is *new* until half of its members have been in it for 14 days. Then it's *quiet* if it has
+  fewer answered posts than members, or more unanswered than answered, and otherwise *lively*.
+
+Plans
+- One is made on the first of each month in UTC, or when the server is next up. Any new plan replaces
+  the last one, decided or not.
+- It tries to place all of the unplaced, and has up to three changes that take people out of
+  circles. It moves nobody twice, and nobody who joined their circle in the past 14 days.
+- It takes someone out of a circle only if they're overlooked, if the circle is quiet, or to make up
+  the numbers of a new circle for people who would otherwise stay unplaced.
+- It never moves anyone into a quiet circle from one that isn't quiet.
+- In choosing a circle, a bond counts for most, then a mutual friend, then shared times, a lively
+  circle and earlier replies, and then shared goals.
+- A plan is approved whole. It's stale once anyone's seat has changed, or if it would now break a
+  rule or part a bond.
+- The trainer's own moves obey the size limits and requests to be kept apart, but may part a bond.
+  New limits are refused while a circle is outside them.
+
+Posts and feeds
+- A post can't be edited, or deleted except with its author's account. It takes no replies once its
+  author has left the circle.
+- A client's wait runs from the last reply that someone else gave them in any circle, or else from
+  signing up. The feed is worked out afresh for each request, and doesn't show the waits.
+- The feed has each member's posts of the past 24 hours, or else their last one.
+
+Accounts
+- A name is both the login and what others see, and is unique on the server.
+- An invitation works once, for seven days.
+- Only the trainer makes a client inactive or active. An inactive client reads no posts,
+  but can still manage their own profile and lists. They come back as unplaced.
+- Deleting a client unseats them at once. Their posts, the replies to those and their own replies
+  are erased moments later. A trainer can delete their own account once they have no clients.
+
+Quotas
+- A trainer has up to 500 clients and 500 open invitations.
+- A client names up to 50 friends and 50 people to be kept apart from, and in any 24 hours writes up
+  to 20 posts and 100 replies, of up to 2,000 characters each.
