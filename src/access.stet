@@ -25,7 +25,9 @@ pub check AsClient {
 
 pub fn client(state: State, user: Str) -> AsClient {
   claim if succeeds {
-    result.id == user and state.clients.row(user)?.practice == result.practice
+    result.id == user
+      and state.clients.row(user)?.practice == result.practice
+      and identical(state.rosters.row(result.practice), some(result.roster))
   }
 
   row = state.clients.get(user)

@@ -82,6 +82,7 @@ pub fn Roster.avoided_by(self, asker: Str) -> List<Text> {
 // Whom this client would be writing to now.
 pub fn Roster.audience_of(self, author: Str) -> Audience? {
   claim (result is none) == (@circle_of(author) is none)
+  claim if result is some(audience) { audience.version <= @version }
 
   // At first, a post can be read by its author's circle mates, and by nobody else.
   claim if result is some(audience) {
