@@ -46,7 +46,8 @@ test "the limits can change, as long as the circles fit them" with scenarios {
 test "of two moves that race for the last seat, only one gets it" with scenarios {
   with_server(() => {
     tess = new_trainer("tess")
-    _ = tess.new_circle(1, "ann bo cy di ed")
+    _ = tess.api.put("/limits", `{"min":2,"max":3}`)
+    _ = tess.new_circle(1, "ann bo")
     late = [tess.new_client("flo"), tess.new_client("gus")]
     statuses = simulate(only: [], () => {
       tasks.map_index(2, i => tess.try_moving([late[i]], 1).status())
