@@ -3,7 +3,7 @@ import server/access_test { Customer }
 import server/request_search
 import server/scenarios { anonymous }
 import server/two_worlds
-import ./scenes { new_trainer, saying, with_server }
+import ./scenes { new_trainer, saying, User, with_server }
 
 // A customer is a practice. It uses each route whose input can't be made up.
 fn set_up_customer(name: Str) -> Customer {
@@ -53,5 +53,59 @@ test "nothing that a newcomer or the trainer is sent depends on what an earlier 
       () => ann.api.post("/posts", saying("my back aches")),
     )
     tess.move([di], 1)
+  })
+}
+
+// Naming someone back is the likeliest way to find out that they've named you.
+fn name_and_unname(clients: [User], other: User, list: Str) {
+  for client in clients {
+    _ = client.api.put("/me/{list}/{other.id}", "")
+    _ = client.api.get("/me")
+    _ = client.api.delete("/me/{list}/{other.id}")
+  }
+}
+
+// Bo has named Cy in both lists, so that his own lists aren't empty.
+test "no client can tell whom another has named, as a friend or to be kept apart from"
+    with scenarios {
+  set_time_limit(5m)
+  (list, is_placed) = (each("apart", "friends"), each(true, false))
+  two_worlds.run(with_server, worlds => {
+    tess = new_trainer("tess")
+    _ = tess.api.put("/limits", `{"min":2,"max":4}`)
+    [ann, cy] = tess.new_circle(1, "ann cy") else panic("there are two")
+    [bo, di] = tess.new_circle(2, "bo di") else panic("there are two")
+    bo.avoid(cy)
+    bo.befriend(cy)
+    cy.reply(ann.post("ran"))
+    di.reply(bo.post("swam"))
+    if not is_placed { tess.move([bo, di], none) }
+    _ = worlds.secretly(
+      owner: ann.api,
+      outsiders: [bo.api, cy.api],
+      () => ann.api.put("/me/{list}/{bo.id}", ""),
+    )
+    name_and_unname([bo, cy], ann, list)
+  })
+}
+
+// That she has gone can't be hidden, but why can. With three, her leaving closes the circle.
+test "circle mates can't tell someone who asked to be kept apart from someone who was unplaced"
+    with scenarios {
+  set_time_limit(5m)
+  names = each("ann bo cy di", "ann bo cy")
+  two_worlds.run(with_server, worlds => {
+    tess = new_trainer("tess")
+    circle = tess.new_circle(1, names)
+    [ann, bo, cy, ..] = circle else panic("there are three or more")
+    bo.reply(ann.post("ran"))
+    leavers = if circle.size > 3 { circle[..1] } else { circle[..] }
+    _ = worlds.secretly_either(
+      owner: ann.api,
+      outsiders: [bo.api, cy.api],
+      () => ann.api.put("/me/apart/{bo.id}", ""),
+      () => tess.try_moving(leavers, none),
+    )
+    name_and_unname([bo, cy], ann, "apart")
   })
 }
