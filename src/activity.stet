@@ -67,6 +67,8 @@ pub fn Activity.are_bonded(self, one: Str, other: Str) -> Bool {
 
 // Whether most of a client's posts went unanswered, and more than one did.
 pub fn Activity.is_overlooked(self, client: Str) -> Bool {
+  claim result == (@tallies.get(client) is some(its) and its.unanswered > max(its.answered, 1))
+
   tally = @tally(client)
   tally.unanswered >= 2 and tally.unanswered > tally.answered
 }
@@ -78,6 +80,10 @@ pub type Mood = new | quiet | lively
 // A circle is new until half of it has settled in. Then it's quiet if it has had fewer answered
 // posts than it has members, or more unanswered posts than answered ones.
 pub fn Activity.mood(self, roster: Roster, circle: CircleNumber, now: Moment) -> Mood {
+  // It's new for just as long as fewer than half of its members have had 14 days in it.
+  spec veterans = roster.seats.count((_, it) => it.circle == circle and now - it.joined_at >= 336h)
+  claim (result is :new) == (2 * veterans < roster.members(circle).size)
+
   members = roster.members(circle)
   settled = roster.seats.count((_, seat) => seat.circle == circle and is_settled(seat, now))
   if settled * 2 < members.size { return :new }

@@ -13,6 +13,8 @@ fn tallies(trainer: User) -> Text {
 
 fn moods(trainer: User) -> Text { listed(trainer.api.get("/activity"), "circles", "mood") }
 
+fn answerers(trainer: User) -> Text { listed(trainer.api.get("/activity"), "answers", "from") }
+
 test "a post is unanswered after two days, and counts for thirty" with scenarios {
   with_server(() => {
     tess = new_trainer("tess")
@@ -30,7 +32,9 @@ test "a post is unanswered after two days, and counts for thirty" with scenarios
     expect report.json_at("clients.1.is_overlooked") == "true"
     expect not report.contains("rowed")
 
-    move_clock(day * 28)
+    move_clock(day * 28 - 1m)
+    expect tallies(new_session("tess")) == "2/1/1 2/0/2 0/0/0"
+    move_clock(1m)
     expect tallies(new_session("tess")) == "0/0/0 0/0/0 0/0/0"
   })
 }
@@ -68,5 +72,30 @@ test "a circle is judged once it has had two weeks" with scenarios {
     expect moods(tess) == "new new new"
     move_clock(day)
     expect moods(tess) == "lively quiet quiet"
+  })
+}
+
+test "the two weeks start again for those who are moved" with scenarios {
+  with_server(() => {
+    tess = new_trainer("tess")
+    (first, second) = (tess.new_circle(1, "ann bo cy"), tess.new_circle(2, "di ed flo"))
+    move_clock(day * 14)
+    tess.move(first, 1)
+    tess.move(second, 3)
+    expect moods(tess) == "quiet new"
+  })
+}
+
+test "answers count among active clients, placed or not, but a post stays answered" with scenarios {
+  with_server(() => {
+    tess = new_trainer("tess")
+    [ann, bo, ..] = tess.new_circle(1, "ann bo cy di") else panic("there are four")
+    bo.reply(ann.post("ran"))
+    ann.reply(bo.post("rowed"))
+
+    tess.set_active(bo, false)
+    expect answerers(tess) == "" and tallies(tess) == "1/1/0 0/0/0 0/0/0"
+    tess.set_active(bo, true)
+    expect answerers(tess) == "{bo.id} {ann.id}"
   })
 }
