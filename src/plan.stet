@@ -32,20 +32,63 @@ pub data Proposal { made_at: Moment, roster_version: Size, changes: List<Change>
 pub type Decision = pending | approved | rejected
 pub data Plan { id: Text, proposal: Proposal, decision: Decision = :pending }
 
+spec fn moves_in(changes: [Change]) -> [Move] {
+  changes.flat_map(change => change.moves.map(it => Move { client: it.client, to: it.to }))
+}
+
+// Whether each client that the changes name is in a circle that they were sent to, and everyone
+// else has the seat that they had.
+pub spec fn are_carried_out(changes: [Change], before: Roster, after: Roster) -> Bool {
+  every client: Text {
+    if changes.any(change => change.moves.any(it => it.client == client)) {
+      changes.any(change => {
+        change.moves.any(it => it.client == client and after.circle_of(client) == it.to)
+      })
+    } else {
+      after.seats.get(client) == before.seats.get(client)
+    }
+  }
+}
+
+// Whether these are circle mates who have each answered two of the other's posts.
+spec fn are_bonded_mates(roster: Roster, activity: Activity, one: Text, other: Text) -> Bool {
+  roster.seats.get(one) is some(seat)
+    and roster.seats.get(other)?.circle == seat.circle
+    and (activity.answers.get((one, other)) else 0) >= 2
+    and (activity.answers.get((other, one)) else 0) >= 2
+}
+
 // Returns the roster after the changes, or none if they'd break its rules or part a bond.
 pub fn carry_out(changes: [Change], before: Roster, activity: Activity, now: Moment) -> Roster? {
   // Circle mates who have each answered two of the other's posts are still together.
   claim if result is some(after) {
-    every one, one_seat in before.seats {
-      every other, other_seat in before.seats {
-        if one_seat.circle == other_seat.circle
-            and (activity.answers.get((one, other)) else 0) >= 2
-            and (activity.answers.get((other, one)) else 0) >= 2 {
+    every one: Text {
+      every other: Text {
+        if are_bonded_mates(before, activity, one, other) {
           after.circle_of(one) == after.circle_of(other)
         }
       }
     }
   }
+
+  // The moves are made, and nothing else changes.
+  claim if result is some(after) {
+    are_carried_out(changes, before, after)
+      and identical(after.active, before.active)
+      and identical(after.apart, before.apart)
+      and after.limits == before.limits
+  }
+
+  // Changes that keep the roster's rules and every bond are always carried out.
+  spec wanted = moves_in(changes)
+  claim (result is not none)
+    == (before.allows(wanted) and every one, _ in before.seats {
+      every other, _ in before.seats {
+        if are_bonded_mates(before, activity, one, other) {
+          before.destination(wanted, one) == before.destination(wanted, other)
+        }
+      }
+    })
 
   moves = changes.flat_map(change => change.moves.map(it => Move { client: it.client, to: it.to }))
   var after = copy before

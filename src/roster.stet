@@ -179,15 +179,52 @@ pub fn Roster.allow_together(edit self, asker: Str, other: Str) {
 }
 
 pub fn Roster.set_limits(edit self, limits: Limits) {
+  claim succeeds == every _, seat in old @seats {
+    limits.min <= (old @seats).values().count(other => other.circle == seat.circle) <= limits.max
+  }
+
   claim if succeeds { @limits == limits }
+  claim identical(@seats, old @seats)
 
   if not are_within(@seats, limits) { fail Refusal.circle_size }
   @limits = limits
 }
 
+// Where the moves send a client. If several name them, it's the last that counts.
+pub spec fn Roster.destination(self, moves: [Move], client: Text) -> CircleNumber? {
+  claim if moves.any(move => move.client == client) {
+    moves.any(move => move.client == client and move.to == result)
+  } else {
+    result == @seats.get(client)?.circle
+  }
+
+  last = moves.last() else return @seats.get(client)?.circle
+  if last.client == client { last.to } else { @destination(moves[..moves.size - 1], client) }
+}
+
+// Whether only active clients are moved, and the rules would hold with everyone at their
+// destination.
+pub spec fn Roster.allows(self, moves: [Move]) -> Bool {
+  (every move in moves { @active.has(move.client) })
+    and (every client in @active {
+      if @destination(moves, client) is some(circle) {
+        @limits.min <= @active.keys().count(it => @destination(moves, it) == circle) <= @limits.max
+      }
+    })
+    and (every pair in @apart {
+      if @destination(moves, pair.0) is some(circle) { @destination(moves, pair.1) != circle }
+    })
+}
+
 // Makes all of the moves or none. Only the outcome has to follow the rules, so one call can form a
 // circle, or swap two people between full ones.
 pub fn Roster.regroup(edit self, moves: [Move], now: Moment) {
+  // Allowed moves are accepted, and everyone ends up where they were sent.
+  claim succeeds == (old self).allows(moves)
+  claim if succeeds {
+    every client: Text { @circle_of(client) == (old self).destination(moves, client) }
+  }
+
   claim if fails { identical(self, old self) }
   claim identical(@active, old @active) and identical(@apart, old @apart) and @limits == old @limits
 
@@ -197,12 +234,31 @@ pub fn Roster.regroup(edit self, moves: [Move], now: Moment) {
   }
 
   var seats = copy @seats
-  for move in moves {
+  for at, move in moves {
+    invariant every client: Text {
+      seats.get(client)?.circle == @destination(moves[..at], client)
+    }
+
+    invariant every client, _ in seats { @active.has(client) }
+    invariant every i in 0..at { @active.has(moves[i].client) }
+
     if not @active.has(move.client) { fail Refusal.not_active }
     match move.to {
       none => _ = seats.swap_remove(move.client)
       some(circle) => seats[move.client] = @seat_in(circle, move.client, now)
     }
+  }
+
+  prove every client: Text { seats.get(client)?.circle == @destination(moves, client) }
+  prove every circle: CircleNumber {
+    size_of(seats, circle) == @active.keys().count(it => @destination(moves, it) == circle)
+  } by {
+    size_is_count_of_clients(seats, @active, circle)
+    count_same(
+      @active.keys(),
+      it => seats.get(it)?.circle == circle,
+      it => @destination(moves, it) == circle,
+    )
   }
 
   if not are_within(seats, @limits) { fail Refusal.circle_size }
@@ -219,6 +275,20 @@ fn Roster.seat_in(self, circle: CircleNumber, client: Str, now: Moment) -> Seat 
 
 fn size_of(seats: Map<Text, Seat>, circle: CircleNumber) -> Int {
   seats.count((_, seat) => seat.circle == circle)
+}
+
+proof fn size_is_count_of_clients(
+  seats: Map<Text, Seat>,
+  clients: Set<Text>,
+  circle: CircleNumber,
+) {
+  require every client, _ in seats { clients.has(client) }
+  claim size_of(seats, circle) == clients.keys().count(it => seats.get(it)?.circle == circle)
+
+  entries = seats.entry_list().filter(it => it.value.circle == circle)
+  members = clients.keys().filter(it => seats.get(it)?.circle == circle)
+  pigeonhole(entries, it => it.key, members)
+  pigeonhole(members, it => it, entries.map(it => it.key))
 }
 
 fn are_within(seats: Map<Text, Seat>, limits: Limits) -> Bool {
