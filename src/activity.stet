@@ -1,4 +1,7 @@
 // Measures who answers whom and whose posts go unanswered, and judges circles by that.
+part proofs/activity
+
+import ./message { Message }
 import ./roster { CircleNumber, Roster, Seat }
 import ./state { State }
 
@@ -17,30 +20,140 @@ pub data Activity {
   answers: Map<(Text, Text), Int> = Map(),
 }
 
+// Whether one of the stored replies to this post is the answerer's, and is to someone else.
+spec fn has_answered(state: State, answerer: Text, post: (Text, Text)) -> Bool {
+  any key, reply in state.replies.contents() {
+    (key.0, key.1) == post and reply.message.author == answerer and reply.to != answerer
+  }
+}
+
+// How many of the author's stored posts of the past 30 days the answerer has answered.
+pub spec fn posts_answered(state: State, answerer: Text, author: Text, now: Moment) -> Int {
+  state.posts.entries().count(((key, post)) => {
+    post.author == author and post.at > now - 720h and has_answered(state, answerer, key)
+  })
+}
+
 // Measures the posts of these authors, and the answers that active clients gave to them.
-pub fn measure(state: State, roster: Roster, authors: [Text], now: Moment) -> Activity {
+pub fn measure(state: State, roster: Roster, authors: Set<Text>, now: Moment) -> Activity {
+  // No answer is missed or counted twice, and none is from an inactive client.
+  claim every answerer: Text {
+    every author: Text {
+      (result.answers.get((answerer, author)) else 0)
+        == if roster.active.has(answerer) and authors.has(author) {
+          posts_answered(state, answerer, author, now)
+        } else {
+          0
+        }
+    }
+  }
+
   var activity = Activity {}
   for author in authors {
-    var tally = Tally {}
-    for row in state.posts.all_by(it => it.author).under(author).after((author, now - window)) {
-      post = row.value()
-      answerers = answerers_of(state, row.key())
-      for answerer in answerers {
-        if roster.active.has(answerer) { activity.answers.increment((answerer, author)) }
+    invariant every answerer: Text {
+      every other: Text {
+        (activity.answers.get((answerer, other)) else 0)
+          == if roster.active.has(answerer) and authors.has(other) and not _rest.has(other) {
+            posts_answered(state, answerer, other, now)
+          } else {
+            0
+          }
       }
-
-      if post.reaches_author(roster) { tally.add_post(not answerers.is_empty(), now - post.at) }
     }
 
-    activity.tallies[author] = tally
+    activity.add_author(state, roster, author, now)
   }
 
   activity
 }
 
+fn Activity.add_author(edit self, state: State, roster: Roster, author: Text, now: Moment) {
+  claim every pair: (Text, Text) {
+    (@answers.get(pair) else 0) - ((old @answers).get(pair) else 0)
+      == if roster.active.has(pair.0) and pair.1 == author {
+        posts_answered(state, pair.0, author, now)
+      } else {
+        0
+      }
+  }
+
+  var tally = Tally {}
+  posts = posts_since(state, author, now - window)
+  for key, post in posts {
+    invariant every pair: (Text, Text) {
+      (@answers.get(pair) else 0) - ((old @answers).get(pair) else 0)
+        == if roster.active.has(pair.0) and pair.1 == author {
+          posts.keys().count(it => not _rest.has(it) and has_answered(state, pair.0, it))
+        } else {
+          0
+        }
+    }
+
+    answerers = answerers_of(state, key)
+    count_answers(edit @answers, answerers, roster, author)
+    if post.reaches_author(roster) { tally.add_post(not answerers.is_empty(), now - post.at) }
+  }
+
+  prove every answerer: Text {
+    posts.keys().count(it => has_answered(state, answerer, it))
+      == posts_answered(state, answerer, author, now)
+  } by {
+    counts_agree(state, posts, answerer, author, now)
+  }
+
+  @tallies[author] = tally
+}
+
+fn posts_since(state: State, author: Text, since: Moment) -> Map<(Text, Text), Message> {
+  claim every key, post in state.posts.contents() {
+    if post.author == author and post.at > since { result.has(key) }
+  }
+
+  claim every key, _ in result {
+    state.posts.row(key) is some(post) and post.author == author and post.at > since
+  }
+
+  state.posts.all_by(it => it.author).under(author).after((author, since)).to_map()
+}
+
+// Adds one post's answers.
+fn count_answers(
+  edit answers: Map<(Text, Text), Int>,
+  answerers: Set<Text>,
+  roster: Roster,
+  author: Text,
+) {
+  claim every pair: (Text, Text) {
+    (answers.get(pair) else 0) - ((old answers).get(pair) else 0)
+      == Int(answerers.has(pair.0) and roster.active.has(pair.0) and pair.1 == author)
+  }
+
+  for answerer in answerers {
+    invariant every pair: (Text, Text) {
+      (answers.get(pair) else 0) - ((old answers).get(pair) else 0) == Int(
+        answerers.has(pair.0)
+          and not _rest.has(pair.0)
+          and roster.active.has(pair.0)
+          and pair.1 == author
+      )
+    }
+
+    if roster.active.has(answerer) { answers.get_or_insert((answerer, author), 0) += 1 }
+  }
+}
+
 fn answerers_of(state: State, post: (Text, Text)) -> Set<Text> {
+  claim every client: Text { result.has(client) == has_answered(state, client, post) }
+
   var answerers = Set<Text>()
   for row in state.replies.all().under(post) {
+    invariant every client in answerers { has_answered(state, client, post) }
+    invariant every key, reply in state.replies.contents() {
+      if (key.0, key.1) == post and reply.is_answer() {
+        _rest.rows_left().has(key) or answerers.has(reply.message.author)
+      }
+    }
+
     reply = row.value()
     if reply.is_answer() { answerers.add(reply.message.author) }
   }

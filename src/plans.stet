@@ -29,7 +29,7 @@ pub fn propose(state: State, practice: Str, now: Moment) -> Proposal {
     mutual_friends: Set.of(
       active.flat_map(id => state.mutual_friends_of(id).map(it => (copy id, copy it)))
     ),
-    activity: activity.measure(state, roster, active, now),
+    activity: activity.measure(state, roster, roster.active, now),
     now,
   }
 
@@ -47,7 +47,7 @@ fn outcome(state: State, practice: Str, proposal: Proposal, now: Moment) -> Rost
   roster = state.roster(practice)
   if roster.version != proposal.roster_version { return none }
   sources = Set.of(proposal.changes.flat_map(change => change.moves.filter_map(move => move.from)))
-  affected = sources.keys().flat_map(circle => roster.members(circle))
+  affected = Set.of(sources.keys().flat_map(circle => roster.members(circle)))
   plan.carry_out(proposal.changes, roster, activity.measure(state, roster, affected, now), now)
 }
 

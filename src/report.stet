@@ -35,7 +35,7 @@ fn show(caller: SignedIn<Text>, request: Request) -> Report {
   database.read(request, state => {
     practice = access.trainer(state, caller.id).practice
     roster = state.roster(practice)
-    measured = activity.measure(state, roster, roster.active.keys(), now)
+    measured = activity.measure(state, roster, roster.active, now)
     Report {
       since: now - activity.window,
       circles: roster.circles().map(number => {
