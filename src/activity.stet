@@ -34,6 +34,14 @@ pub spec fn posts_answered(state: State, answerer: Text, author: Text, now: Mome
   })
 }
 
+// Whether two circle mates really answer each other, going by the stored posts and replies.
+pub spec fn are_close(state: State, roster: Roster, one: Text, other: Text, now: Moment) -> Bool {
+  roster.seats.get(one) is some(seat)
+    and roster.seats.get(other)?.circle == seat.circle
+    and posts_answered(state, one, other, now) >= 2
+    and posts_answered(state, other, one, now) >= 2
+}
+
 // Measures the posts of these authors, and the answers that active clients gave to them.
 pub fn measure(state: State, roster: Roster, authors: Set<Text>, now: Moment) -> Activity {
   // No answer is missed or counted twice, and none is from an inactive client.

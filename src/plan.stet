@@ -32,7 +32,13 @@ pub data Proposal { made_at: Moment, roster_version: Size, changes: List<Change>
 pub type Decision = pending | approved | rejected
 pub data Plan { id: Text, proposal: Proposal, decision: Decision = :pending }
 
-spec fn moves_in(changes: [Change]) -> [Move] {
+pub spec fn wanted_by(changes: [Change]) -> [Move] {
+  changes.flat_map(change => change.moves.map(it => Move { client: it.client, to: it.to }))
+}
+
+pub fn moves_in(changes: [Change]) -> List<Move> {
+  claim result == wanted_by(changes)
+
   changes.flat_map(change => change.moves.map(it => Move { client: it.client, to: it.to }))
 }
 
@@ -80,7 +86,7 @@ pub fn carry_out(changes: [Change], before: Roster, activity: Activity, now: Mom
   }
 
   // Changes that keep the roster's rules and every bond are always carried out.
-  spec wanted = moves_in(changes)
+  spec wanted = wanted_by(changes)
   claim (result is not none)
     == (before.allows(wanted) and every one, _ in before.seats {
       every other, _ in before.seats {
@@ -90,9 +96,8 @@ pub fn carry_out(changes: [Change], before: Roster, activity: Activity, now: Mom
       }
     })
 
-  moves = changes.flat_map(change => change.moves.map(it => Move { client: it.client, to: it.to }))
   var after = copy before
-  after.regroup(moves, now) catch _ { return none }
+  after.regroup(moves_in(changes), now) catch _ { return none }
   if keeps_bonds(before, after, activity) { after } else { none }
 }
 

@@ -9,7 +9,7 @@ import ./activity
 import ./matching { Facts }
 import ./plan { Kind, Plan, Proposal, Reason }
 import ./planner
-import ./roster { CircleNumber, Roster }
+import ./roster { CircleNumber, Move, Roster }
 import ./state { database, State }
 
 pub fn add_routes(edit router: http.Router<Text>) {
@@ -44,11 +44,36 @@ pub fn save(edit state: State, edit tx: Tx, practice: Str, proposal: Proposal) {
 // The roster that approving would give, or none if the proposal has been overtaken. Its circles may
 // have changed, or a request to be kept apart or a bond may have come since.
 fn outcome(state: State, practice: Str, proposal: Proposal, now: Moment) -> Roster? {
+  // It's stale for just these reasons, and the bonds are those of the whole practice.
+  spec wanted = plan.wanted_by(proposal.changes)
+  claim state.rosters.row(practice) is some(before)
+    and (result is not none)
+      == (before.version == proposal.roster_version
+        and before.allows(wanted)
+        and every one, _ in before.seats {
+          every other, _ in before.seats {
+            if activity.are_close(state, before, one, other, now) {
+              before.destination(wanted, one) == before.destination(wanted, other)
+            }
+          }
+        })
+
   roster = state.roster(practice)
   if roster.version != proposal.roster_version { return none }
-  sources = Set.of(proposal.changes.flat_map(change => change.moves.filter_map(move => move.from)))
-  affected = Set.of(sources.keys().flat_map(circle => roster.members(circle)))
+  affected = in_circles_left(roster, plan.moves_in(proposal.changes))
   plan.carry_out(proposal.changes, roster, activity.measure(state, roster, affected, now), now)
+}
+
+// Everyone in the circles that the moves take people out of. No other bond can be parted.
+fn in_circles_left(roster: Roster, moves: [Move]) -> Set<Text> {
+  claim every move in moves {
+    every client, seat in roster.seats {
+      if roster.circle_of(move.client) == seat.circle { result.has(client) }
+    }
+  }
+
+  sources = Set.of(moves.filter_map(move => roster.circle_of(move.client)))
+  Set.of(roster.seats.keys().filter(client => sources.has(roster.seats[client].circle)))
 }
 
 type Status = pending | stale | approved | rejected

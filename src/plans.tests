@@ -113,3 +113,31 @@ test "a plan moves someone whom nobody answers, unless a bond forms first" with 
     }
   })
 }
+
+// Both circles are lively but for one member, so the plan takes someone out of each.
+test "a new bond makes a plan stale, whichever of its circles it forms in" with scenarios {
+  with_server(() => {
+    tess = new_trainer("tess")
+    _ = tess.api.put("/limits", `{"min":3,"max":4}`)
+    circles = [tess.new_circle(1, "ann bo cy di"), tess.new_circle(2, "ed flo gus hal")]
+    ignored = circles.map(circle => {
+      for _ in 0..4 { circle[1].reply(circle[0].post("ran")) }
+      [circle[3].post("hello?"), circle[3].post("anyone?")]
+    })
+
+    move_clock(day * 14)
+    made = tess.api.post("/plans", "")
+    expect listed(made, "changes.0.moves") == "di hal"
+
+    at = each(0, 1)
+    [mate, _, _, leaver] = circles[at] else panic("there are four")
+    for post in ignored[at] {
+      expect tess.plan_status() == "pending"
+      mate.reply(post)
+      leaver.reply(mate.post("ran"))
+    }
+
+    expect refusal(tess.try_approving(made.text_at("id"))) == "409 stale"
+    expect tess.outline() == "ann bo cy di, ed flo gus hal /"
+  })
+}

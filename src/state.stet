@@ -1,6 +1,7 @@
 // The stored data, and the rules that every change to it has to follow.
 import server/saved_state { Tx }
 import server/store
+import ./activity
 import ./message { Message }
 import ./plan { Plan }
 import ./profile { Profile }
@@ -132,6 +133,23 @@ fn seats_nobody(before: Roster, after: Roster) -> Bool {
   after.seats.all((client, seat) => before.seats.get(client) == seat)
 }
 
+// Whether a plan that was pending has been carried out as it was shown, and has parted no bond.
+spec fn is_fair_approval(before: State, after: State, practice: Text, now: Moment) -> Bool {
+  before.plans.row(practice) is some(shown)
+    and shown.decision is :pending
+    and after.plans.row(practice)?.proposal == shown.proposal
+    and before.rosters.row(practice) is some(earlier)
+    and after.rosters.row(practice) is some(later)
+    and plan.are_carried_out(shown.proposal.changes, earlier, later)
+    and every one, _ in earlier.seats {
+      every other, _ in earlier.seats {
+        if activity.are_close(before, earlier, one, other, now) {
+          later.circle_of(one) == later.circle_of(other)
+        }
+      }
+    }
+}
+
 pub State is saved_state.Stored {
   keeps_members = true
   keeps_jobs = true
@@ -223,5 +241,14 @@ pub State is saved_state.Stored {
       replies_are_addressed,
     )
     proved require kept_replies_are_addressed
+
+    // These are proved for every route and job, and never run.
+    if not tx.skips_proof {
+      proved require every practice, saved in plans.contents() {
+        if saved.decision is :approved and before.plans.row(practice) != saved {
+          is_fair_approval(before, after, practice, tx.now)
+        }
+      }
+    }
   }
 }
