@@ -21,19 +21,51 @@ pub fn add_routes(edit router: http.Router<Text>) {
 
 // This can take a while, so don't call it inside a change.
 pub fn propose(state: State, practice: Str, now: Moment) -> Proposal {
+  facts = gather_facts(state, practice, now)
+  Proposal { made_at: now, roster_version: facts.roster.version, changes: planner.propose(facts) }
+}
+
+fn gather_facts(state: State, practice: Str, now: Moment) -> Facts {
+  claim identical(state.rosters.row(practice), some(result.roster)) and result.now == now
+
+  // The planner is told of every friendship that both have named, and of no other.
+  claim every one in result.roster.active {
+    every other in result.roster.active {
+      result.mutual_friends.has((one, other))
+        == (state.friends.row((one, other)) is not none
+          and state.friends.row((other, one)) is not none)
+    }
+  }
+
+  // It's told who answers whom, among the unplaced too.
+  claim every one in result.roster.active {
+    every other in result.roster.active {
+      (result.activity.answers.get((one, other)) else 0)
+        == activity.posts_answered(state, one, other, now)
+    }
+  }
+
   roster = state.roster(practice)
   active = roster.active.keys()
-  facts = Facts {
+  var mutual_friends = Set<(Text, Text)>()
+  for at, id in active {
+    invariant every pair: (Text, Text) {
+      mutual_friends.has(pair)
+        == (active[..at].has(pair.0)
+          and state.friends.row(pair) is not none
+          and state.friends.row((pair.1, pair.0)) is not none)
+    }
+
+    mutual_friends.extend(state.mutual_friends_of(id).map(friend => (copy id, copy friend)))
+  }
+
+  Facts {
     roster,
     profiles: Map.of(active, id => (id, state.client(id).profile)),
-    mutual_friends: Set.of(
-      active.flat_map(id => state.mutual_friends_of(id).map(it => (copy id, copy it)))
-    ),
+    mutual_friends,
     activity: activity.measure(state, roster, roster.active, now),
     now,
   }
-
-  Proposal { made_at: now, roster_version: roster.version, changes: planner.propose(facts) }
 }
 
 // Replaces the practice's last plan.

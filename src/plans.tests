@@ -141,3 +141,45 @@ test "a new bond makes a plan stale, whichever of its circles it forms in" with 
     expect tess.outline() == "ann bo cy di, ed flo gus hal /"
   })
 }
+
+type Tie = nothing | names_them | is_named | mutual | withdrawn
+
+// With nothing else to go by, a newcomer is put into the smaller circle.
+test "a friendship steers a plan only while both have named it" with scenarios {
+  with_server(() => {
+    tess = new_trainer("tess")
+    (_, di) = (tess.new_circle(1, "ann bo cy"), tess.new_circle(2, "di ed flo gus")[0])
+    hal = tess.new_client("hal")
+    tie = each(Tie.all)
+    if tie is :names_them | :mutual | :withdrawn { hal.befriend(di) }
+    if tie is :is_named | :mutual | :withdrawn { di.befriend(hal) }
+    if tie is :withdrawn { _ = di.api.delete("/me/friends/{hal.id}") }
+
+    made = tess.api.post("/plans", "")
+    expect made.contains("mutual_friend") == (tie is :mutual)
+    expect tess.try_approving(made.text_at("id")).status() == 200
+    expect tess.outline()
+      == if tie is :mutual {
+        "ann bo cy, di ed flo gus hal /"
+      } else {
+        "ann bo cy hal, di ed flo gus /"
+      }
+  })
+}
+
+test "a plan takes someone who is unplaced back to a person they really answer" with scenarios {
+  with_server(() => {
+    tess = new_trainer("tess")
+    _ = tess.new_circle(1, "ann bo cy")
+    [di, .., hal] = tess.new_circle(2, "di ed flo gus hal") else panic("there are five")
+    for _ in 0..2 {
+      di.reply(hal.post("ran"))
+      hal.reply(di.post("swam"))
+    }
+
+    tess.move([hal], none)
+    made = tess.api.post("/plans", "")
+    expect made.int_at("changes.0.moves.0.to") == 2
+    expect made.json_at("changes.0.moves.0.reasons") == `["unplaced","answer_each_other"]`
+  })
+}

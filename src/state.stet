@@ -117,10 +117,17 @@ pub fn State.client(self, id: Str) -> Client {
 
 // The people that this client has named as friends, whether or not that's mutual.
 pub fn State.friends_of(self, id: Str) -> List<Text> {
+  claim every other: Text { result.has(other) == (@friends.row((id, other)) is not none) }
+
   @friends.all().under(id).keys().map(key => copy key.1)
 }
 
 pub fn State.mutual_friends_of(self, id: Str) -> List<Text> {
+  claim every other: Text {
+    result.has(other)
+      == (@friends.row((id, other)) is not none and @friends.row((other, id)) is not none)
+  }
+
   @friends_of(id).filter(friend => @friends.has((friend, id)))
 }
 
