@@ -1,6 +1,6 @@
 import ./profile { PartOfDay }
 import ./roster { Limits, Move }
-import ./worlds { befriend, bond, enliven, keep_apart, overlook, set_goal, set_time, world }
+import ./worlds { befriend, bond, enliven, ids, keep_apart, overlook, set_goal, set_time, world }
 
 // The circles after the plan and then the unplaced, as in "abc def / g".
 fn outcome(facts: Facts) -> Text {
@@ -88,12 +88,70 @@ test "an overlooked client moves to a lively circle, unless they have a bond at 
   expect propose(facts).is_empty()
 }
 
+test "a bonded pair leaves a lively circle only if both are overlooked" {
+  var facts = world("abcde fgh")
+  enliven(edit facts, "abcdfgh")
+  bond(edit facts, "d", "e")
+  overlook(edit facts, "e")
+  expect propose(facts).is_empty()
+  overlook(edit facts, "d")
+  expect outcome(facts) == "abc defgh /"
+}
+
 test "an overlooked client isn't sent to a quiet circle" {
   var facts = world("abcdef ghijk")
   enliven(edit facts, "abcde")
   overlook(edit facts, "f")
   befriend(edit facts, "f", "g")
   expect propose(facts).is_empty()
+}
+
+test "an overlooked client in a new circle moves to a lively one, but not to a quiet one" {
+  var facts = world("ab ghij", "cde", Limits { min: 2, max: 5 })
+  moves = ids("cde").map(client => Move { client, to: 1 })
+  facts.roster.edit_value(roster => roster.regroup(moves, facts.now))
+  overlook(edit facts, "a")
+  befriend(edit facts, "a", "g")
+  for id in ids("ghij") { keep_apart(edit facts, id, "c") }  // which rules out a swap
+  expect propose(facts).is_empty()
+  enliven(edit facts, "ghij")
+  expect outcome(facts) == "aghij bcde /"
+}
+
+test "nobody is borrowed for a newcomer who could take a free seat" {
+  var facts = world("abcde", "x", Limits { min: each(2, 3), max: 6 })
+  enliven(edit facts, "abcde")
+  expect outcome(facts) == "abcdex /"
+}
+
+type Draw = goal | lively | times | replies | friend | bond
+
+fn add_draw(edit facts: Facts, draw: Draw, circle: Str) {
+  first = circle.first_bytes(1)
+  match draw {
+    :goal => set_goal(edit facts, "x{circle}", :sport)
+    :lively => {  // Only a circle that has settled can be lively, so it's formed again, earlier.
+      enliven(edit facts, circle)
+      moves = ids(circle).map(client => Move { client, to: if first == "a" { 3 } else { 4 } })
+      facts.roster.edit_value(roster => roster.regroup(moves, Moment.epoch() - 720h))
+    }
+    :times => set_time(edit facts, "x{circle}", :evening)
+    :replies => facts.activity.answers[(first, "x")] = 9
+    :friend => befriend(edit facts, "x", first)
+    :bond => bond(edit facts, "x", first)
+  }
+}
+
+// Of two new circles, one has the stronger draw. It's the larger, which would lose a tie.
+test "a bond counts for most, then a friend, then times, liveliness and replies, and then goals" {
+  middle = each(Draw.times, :lively, :replies)
+  for (stronger, weaker) in [(Draw.bond, Draw.friend), (Draw.friend, middle), (middle, Draw.goal)] {
+    var facts = world("abcd efg", "x")
+    facts.now = Moment.epoch()
+    add_draw(edit facts, stronger, "abcd")
+    add_draw(edit facts, weaker, "efg")
+    expect outcome(facts) == "abcdx efg /"
+  }
 }
 
 test "a quiet circle that fits nowhere whole is shared out, and its bonded pair stays together" {
@@ -199,4 +257,77 @@ test "no plan does harm" (smallest: Few, spread: Few, events: List<Event>) {
 
   // With nobody to keep apart, there's no excuse for leaving out enough people for a circle.
   if before.apart.is_empty() { expect before.active.size - circles.size < before.limits.min }
+}
+
+// The notes' rule, in a form that uses nothing of activity.stet.
+fn is_quiet(facts: Facts, circle: Int) -> Bool {
+  var members = 0, settled = 0, answered = 0, unanswered = 0
+  for id, seat in facts.roster.seats {
+    if seat.circle != circle { continue }
+    members += 1
+    if facts.now - seat.joined_at >= 24h * 14 { settled += 1 }
+    answered += facts.activity.tallies.get(id)?.answered else 0
+    unanswered += facts.activity.tallies.get(id)?.unanswered else 0
+  }
+
+  members > 0 and settled * 2 >= members and (answered < members or unanswered > answered)
+}
+
+// Whether a client's posts were answered or ignored, and whom they're bonded with.
+data Standing { is_ignored: Bool, bonded_with: Who? }
+
+// Three circles of four, and up to three newcomers. Random events seldom make a lively circle with
+// both a bond and an overlooked client in it.
+fn busy_world(standings: [Standing; 12], spread: Few, newcomers: Few) -> Facts {
+  var facts =
+    world("abcd efgh ijkl", "mno".first_bytes(newcomers), Limits { min: 2, max: 4 + spread })
+  for who, standing in standings {
+    if standing.is_ignored {
+      overlook(edit facts, letter(who))
+    } else {
+      enliven(edit facts, letter(who))
+    }
+
+    if standing.bonded_with is some(pick) and pick < 4 and pick != who % 4 {
+      bond(edit facts, letter(who), letter(who / 4 * 4 + pick))
+    }
+  }
+
+  facts
+}
+
+fn expect_good_cause(facts: Facts) {
+  before = facts.roster
+  for change in propose(facts) {
+    for move in change.moves {
+      from = move.from else continue
+      if is_quiet(facts, move.to) { expect is_quiet(facts, from) }
+      if change.kind is :form {
+        expect change.moves.any(it => it.from is none)
+
+        // With nobody to keep apart, it's only for want of a free seat.
+        free_seats = before.circles().size * before.limits.max - before.seats.size
+        if before.apart.is_empty() { expect before.unplaced().size > free_seats }
+      } else {
+        is_ignored = facts.activity.tallies.get(move.client)?.unanswered == 2
+        expect is_ignored or is_quiet(facts, from)
+      }
+    }
+  }
+}
+
+test "nobody is taken out of a circle without good cause" (
+  smallest: Few,
+  spread: Few,
+  events: List<Event>,
+) {
+  expect_good_cause(world_after(smallest, spread, events))
+}
+
+test "nobody is taken out of a busy circle without good cause" (
+  standings: [Standing; 12],
+  spread: Few,
+  newcomers: Few,
+) {
+  expect_good_cause(busy_world(standings, spread, newcomers))
 }
