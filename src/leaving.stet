@@ -13,8 +13,14 @@ const rows_per_batch = 1_000
 pub fn add_routes(edit router: http.Router<Text>) {
   router.with(members.slow, group => group.write("DELETE /me", leave))
   router.write("DELETE /clients/:id", dismiss)
+
+  // Each batch is made in the removed member's own name, which the rules go by.
   database.background(edit router, operator => {
-    members.clean_up_removed(operator, database, (state, _, id) => erase_batch(edit state, id))
+    members.clean_up_removed(
+      operator,
+      database,
+      (state, tx, _) => erase_batch(edit state, tx.user_id),
+    )
   })
 }
 

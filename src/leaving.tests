@@ -19,6 +19,7 @@ test "a client who leaves or is dismissed takes all of their rows along" with sc
     bo.befriend(ann)
     ed.avoid(ann)
     ed.avoid(bo)
+    ann.avoid(ed)
 
     expect try_leaving(ann, "wrong password").status() == 403
     gone = if each(true, false) {
@@ -33,6 +34,7 @@ test "a client who leaves or is dismissed takes all of their rows along" with sc
     expect becomes_true(1m, () => listed(tess.api.get("/clients"), "clients") == "bo cy di ed")
     expect bo.reads() == "kept" and listed(ed.api.get("/me"), "apart") == "bo"
     expect stored_rows("replies").size == 1 and stored_rows("friends").is_empty()
+    expect stored_rows("rosters").all(row => not row.value.contains(ann.id))
   })
 }
 

@@ -140,6 +140,23 @@ fn seats_nobody(before: Roster, after: Roster) -> Bool {
   after.seats.all((client, seat) => before.seats.get(client) == seat)
 }
 
+spec fn State.is_client_of(self, practice: Text, id: Text) -> Bool {
+  @clients.row(id)?.practice == practice
+}
+
+// Whether each roster names only its own practice's clients. So once they've all been erased, it
+// has no request to be kept apart left, and can go too.
+spec fn State.has_sound_rosters(self) -> Bool {
+  every practice, roster in @rosters.contents() {
+    (every id in roster.active { @is_client_of(practice, id) })
+      and (every pair in roster.apart {
+        @is_client_of(practice, pair.0) and @is_client_of(practice, pair.1)
+      })
+  }
+}
+
+pub proof fn new_state_has_sound_rosters() { claim State {}.has_sound_rosters() }
+
 // Whether a plan that was pending has been carried out as it was shown, and has parted no bond.
 spec fn is_fair_approval(before: State, after: State, practice: Text, now: Moment) -> Bool {
   before.plans.row(practice) is some(shown)
@@ -208,6 +225,7 @@ pub State is saved_state.Stored {
       )
     })
 
+    // This is proved too, below, where it can rest on `has_sound_rosters`.
     tx.guard_rule("only its asker withdraws a request to be kept apart", requests_stand)
 
     // A roster's own methods keep this. The rule stops one from being replaced by another.
@@ -251,6 +269,9 @@ pub State is saved_state.Stored {
 
     // These are proved for every route and job, and never run.
     if not tx.skips_proof {
+      proved require if before.has_sound_rosters() { after.has_sound_rosters() }
+      proved require if before.has_sound_rosters() { requests_stand }
+
       proved require every practice, saved in plans.contents() {
         if saved.decision is :approved and before.plans.row(practice) != saved {
           is_fair_approval(before, after, practice, tx.now)
