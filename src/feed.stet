@@ -12,21 +12,23 @@ import ./state { database, State }
 pub fn add_routes(edit router: http.Router<Text>) { router.read("GET /feed", show) }
 
 // An entry doesn't say how long its member has waited, since that may tell of another circle.
-data Entry { member: Named, posts: List<PostView> }
-data FeedView is Json { date: time.Date, entries: List<Entry> }
+pub data Entry { member: Named, posts: List<PostView> }
+pub data FeedView is Json { date: time.Date, entries: List<Entry> }
 
 fn show(caller: SignedIn<Text>, request: Request) -> FeedView {
   now = Clock.now()
-  database.read(request, state => {
-    me = access.active_client(state, caller.id)
-    waits = mates_of(me.roster, me.id).map(id => Wait { id, since: waiting_since(state, id) })
-    entries = longest_first(waits).map(wait => Entry {
-      member: people.named(state, wait.id),
-      posts: latest_posts(state, me, wait.id, now),
-    })
+  database.read(request, state => view(state, caller.id, now))
+}
 
-    FeedView { date: time.date(now), entries }
+pub fn view(state: State, user: Str, now: Moment) -> FeedView {
+  me = access.active_client(state, user)
+  waits = mates_of(me.roster, me.id).map(id => Wait { id, since: waiting_since(state, id) })
+  entries = longest_first(waits).map(wait => Entry {
+    member: people.named(state, wait.id),
+    posts: latest_posts(state, me, wait.id, now),
   })
+
+  FeedView { date: time.date(now), entries }
 }
 
 fn mates_of(roster: Roster, client: Str) -> List<Text> {

@@ -18,6 +18,7 @@ import ./me
 import ./monthly
 import ./plans
 import ./posts
+import ./privacy
 import ./replies
 import ./report
 import ./state { database }

@@ -3,7 +3,7 @@ import error
 import json { Json }
 import server/http { Request, Response, SignedIn }
 import server/verbs { Verbs }
-import ./access { AsClient }
+import ./access
 import ./people { Named }
 import ./profile { Profile }
 import ./roster { CircleNumber }
@@ -22,10 +22,10 @@ pub fn add_routes(edit router: http.Router<Text>) {
   router.write("DELETE /me/apart/:id", allow_together)
 }
 
-data MyCircle { number: CircleNumber, joined_at: Moment, members: List<Named> }
+pub data MyCircle { number: CircleNumber, joined_at: Moment, members: List<Named> }
 
 // `friends` and `apart` are the people that this client has named, and never those who named them.
-data MyView {
+pub data MyView {
   id: Text,
   name: Text,
   trainer: Text,
@@ -36,9 +36,10 @@ data MyView {
   apart: List<Named>,
 }
 
-MyView is Json { writes_null = true }
+pub MyView is Json { writes_null = true }
 
-fn view(state: State, me: AsClient) -> MyView {
+pub fn view(state: State, user: Str) -> MyView {
+  me = access.client(state, user)
   client = state.client(me.id)
   practice = state.practices.get(me.practice) else panic("a practice outlasts its clients")
   MyView {
@@ -58,7 +59,7 @@ fn view(state: State, me: AsClient) -> MyView {
 }
 
 fn show(caller: SignedIn<Text>, request: Request) -> MyView {
-  database.read(request, state => view(state, access.client(state, caller.id)))
+  database.read(request, state => view(state, caller.id))
 }
 
 fn set_profile(caller: SignedIn<Text>, request: Request, profile: Profile) -> Response {
@@ -69,16 +70,16 @@ fn set_profile(caller: SignedIn<Text>, request: Request, profile: Profile) -> Re
   })
 }
 
-data PeopleView is Json { people: List<Named> }
+pub data PeopleView is Json { people: List<Named> }
 
 // The other active clients, so that one can be named before ever sharing a circle with them.
+pub fn people_view(state: State, user: Str) -> PeopleView {
+  me = access.active_client(state, user)
+  PeopleView { people: people.all_named(state, me.roster.active.keys().filter(id => id != me.id)) }
+}
+
 fn list_people(caller: SignedIn<Text>, request: Request) -> PeopleView {
-  database.read(request, state => {
-    me = access.active_client(state, caller.id)
-    PeopleView {
-      people: people.all_named(state, me.roster.active.keys().filter(id => id != me.id)),
-    }
-  })
+  database.read(request, state => people_view(state, caller.id))
 }
 
 fn add_friend(caller: SignedIn<Text>, request: Request, id: Str) -> Response {

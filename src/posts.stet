@@ -47,28 +47,32 @@ fn create(caller: SignedIn<Text>, request: Request, new: NewMessage) -> Response
 type PageSize = Int where 1 <= it <= 200
 pub data Paging is http.Query { from: Text = "", limit: PageSize = 50 }
 
-data PostsView { posts: List<PostView>, next: Text? }
-PostsView is Json { writes_null = true }
+pub data PostsView { posts: List<PostView>, next: Text? }
+pub PostsView is Json { writes_null = true }
+
+fn list(caller: SignedIn<Text>, request: Request, paging: Paging) -> PostsView {
+  database.read(request, state => page_view(state, caller.id, paging))
+}
 
 // The newest come first.
-fn list(caller: SignedIn<Text>, request: Request, paging: Paging) -> PostsView {
-  database.read(request, state => {
-    me = access.active_client(state, caller.id)
-    seat = me.roster.seats.get(me.id) else return PostsView { posts: [], next: none }
-    page = state.posts
-      .all_by(it => it.audience)
-      .under((me.practice, seat.circle))
-      .from((me.practice, seat.circle, seat.since_version))
-      .reversed()
-      .page(paging.from, paging.limit, ((_, id), post) => view(state, me, id, post))
+pub fn page_view(state: State, user: Str, paging: Paging) -> PostsView {
+  me = access.active_client(state, user)
+  seat = me.roster.seats.get(me.id) else return PostsView { posts: [], next: none }
+  page = state.posts
+    .all_by(it => it.audience)
+    .under((me.practice, seat.circle))
+    .from((me.practice, seat.circle, seat.since_version))
+    .reversed()
+    .page(paging.from, paging.limit, ((_, id), post) => view(state, me, id, post))
 
-    PostsView { posts: page.items, next: page.next }
-  })
+  PostsView { posts: page.items, next: page.next }
 }
 
 fn show(caller: SignedIn<Text>, request: Request, id: Str) -> PostView {
-  database.read(request, state => {
-    me = access.active_client(state, caller.id)
-    error.found(view(state, me, id, me.post(state, id)))
-  })
+  database.read(request, state => one_view(state, caller.id, id))
+}
+
+pub fn one_view(state: State, user: Str, id: Str) -> PostView {
+  me = access.active_client(state, user)
+  error.found(view(state, me, id, me.post(state, id)))
 }

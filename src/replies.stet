@@ -16,7 +16,7 @@ pub fn add_routes(edit router: http.Router<Text>) {
   router.read("GET /posts/:id/replies", list)
 }
 
-data ReplyView is Json { id: Text, author: Named, at: Moment, text: Text }
+pub data ReplyView is Json { id: Text, author: Named, at: Moment, text: Text }
 
 fn view(state: State, reader: AsClient, id: Str, reply: Message) -> ReplyView? {
   text = try reply.text_for(reader)
@@ -46,19 +46,21 @@ fn create(caller: SignedIn<Text>, request: Request, id: Str, new: NewMessage) ->
   })
 }
 
-data RepliesView { replies: List<ReplyView>, next: Text? }
-RepliesView is Json { writes_null = true }
+pub data RepliesView { replies: List<ReplyView>, next: Text? }
+pub RepliesView is Json { writes_null = true }
+
+fn list(caller: SignedIn<Text>, request: Request, id: Str, paging: Paging) -> RepliesView {
+  database.read(request, state => page_view(state, caller.id, id, paging))
+}
 
 // The oldest come first.
-fn list(caller: SignedIn<Text>, request: Request, id: Str, paging: Paging) -> RepliesView {
-  database.read(request, state => {
-    me = access.active_client(state, caller.id)
-    _ = me.post(state, id)
-    rows = state.replies.all().under((me.practice, id))
-    page = rows.page(paging.from, paging.limit, ((_, _, reply_id), reply) => {
-      view(state, me, reply_id, reply.message)
-    })
-
-    RepliesView { replies: page.items, next: page.next }
+pub fn page_view(state: State, user: Str, id: Str, paging: Paging) -> RepliesView {
+  me = access.active_client(state, user)
+  _ = me.post(state, id)
+  rows = state.replies.all().under((me.practice, id))
+  page = rows.page(paging.from, paging.limit, ((_, _, reply_id), reply) => {
+    view(state, me, reply_id, reply.message)
   })
+
+  RepliesView { replies: page.items, next: page.next }
 }

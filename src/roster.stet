@@ -76,6 +76,8 @@ pub fn Roster.circles(self) -> List<CircleNumber> {
 
 // The people that this client has asked to be kept apart from.
 pub fn Roster.avoided_by(self, asker: Str) -> List<Text> {
+  claim result == @apart.keys().filter(pair => pair.0 == asker).map(pair => pair.1)
+
   @apart.filter_map(pair => if pair.0 == asker { copy pair.1 } else { none })
 }
 
@@ -160,6 +162,8 @@ fn Roster.unseat(edit self, client: Str) {
 pub fn Roster.keep_apart(edit self, asker: Str, other: Str) {
   require asker != other
   claim @apart.has((asker, other))
+  claim @apart.keys() == (old @apart).keys()
+    or @apart.keys() == (old @apart).keys() + [(asker, other)]
 
   // Nobody else loses their seat, unless the asker's leaving makes the circle too small.
   claim every client, seat in old @seats {
