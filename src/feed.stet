@@ -7,7 +7,7 @@ import ./access { AsClient }
 import ./people { Named }
 import ./posts { PostView }
 import ./roster { Roster }
-import ./state { database, State }
+import ./state { database, PostReply, State }
 
 pub fn add_routes(edit router: http.Router<Text>) { router.read("GET /feed", show) }
 
@@ -21,6 +21,25 @@ fn show(caller: SignedIn<Text>, request: Request) -> FeedView {
 }
 
 pub fn view(state: State, user: Str, now: Moment) -> FeedView {
+  // It has the reader's circle mates and nobody else, and the longest wait comes first.
+  claim if succeeds {
+    state.clients.row(user) is some(client)
+      and state.rosters.row(client.practice) is some(roster)
+      and every other: Text {
+        result.entries.any(entry => entry.member.id == other)
+          == (other != user
+            and roster.circle_of(user) is some(circle)
+            and roster.circle_of(other) == circle)
+      }
+  }
+
+  claim if succeeds {
+    every i in 1..result.entries.size {
+      waiting_since(state, result.entries[i - 1].member.id)
+        <= waiting_since(state, result.entries[i].member.id)
+    }
+  }
+
   me = access.active_client(state, user)
   waits = mates_of(me.roster, me.id).map(id => Wait { id, since: waiting_since(state, id) })
   entries = longest_first(waits).map(wait => Entry {
@@ -52,8 +71,25 @@ fn longest_first(waits: [Wait]) -> List<Wait> {
   waits.sorted_by(wait => wait.since)
 }
 
+spec fn answers(reply: PostReply, client: Str) -> Bool {
+  reply.to == client and reply.message.author != client
+}
+
 // When someone else last replied to this client, in any circle, or else when they signed up.
 fn waiting_since(state: State, client: Str) -> Moment {
+  claim every _, reply in state.replies.contents() {
+    if answers(reply, client) { reply.message.at <= result }
+  }
+
+  spec is_answered = any _, reply in state.replies.contents() { answers(reply, client) }
+  claim if is_answered {
+    any _, reply in state.replies.contents() {
+      answers(reply, client) and reply.message.at == result
+    }
+  } else {
+    state.clients.row(client)?.joined_at == result
+  }
+
   last = state.replies.all_by(it => it.recipient).under(client).reversed().limit(1).values()
   last.first()?.message.at else state.client(client).joined_at
 }

@@ -54,3 +54,19 @@ test "a move keeps someone's place in the feed, and brings none of their posts" 
     expect order_for(tess.new_client("hal")) == ""
   })
 }
+
+test "a wait runs from the latest reply, or else from signing up" with scenarios {
+  with_server(() => {
+    tess = new_trainer("tess")
+    [ann, bo, cy] = tess.new_circle(1, "ann bo cy") else panic("three")
+    for author in [bo, cy, bo] {
+      move_clock(1h)
+      ann.reply(author.post("ran"))
+    }
+
+    expect order_for(ann) == "cy bo"
+    move_clock(1h)
+    _ = tess.new_circle(1, "di")
+    expect order_for(ann) == "cy bo di"
+  })
+}
