@@ -62,6 +62,17 @@ test "asking to be kept apart takes effect at once, and binds the trainer" with 
   })
 }
 
+test "a request made by or about an inactive client holds when they come back" with scenarios {
+  with_server(() => {
+    tess = new_trainer("tess")
+    [ann, bo, ..] = tess.new_circle(1, "ann bo cy di") else panic("there are four")
+    tess.set_active(ann, false)
+    if each(true, false) { ann.avoid(bo) } else { bo.avoid(ann) }
+    tess.set_active(ann, true)
+    expect refusal(tess.try_moving([ann], 1)) == "409 kept_apart"
+  })
+}
+
 test "a request to be kept apart wins a race with the trainer's move" with scenarios {
   with_server(() => {
     tess = new_trainer("tess")

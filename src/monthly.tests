@@ -37,6 +37,16 @@ test "a plan is proposed once a month, and waits for the trainer" with scenarios
   })
 }
 
+test "the month's plan replaces one that was never decided" with scenarios {
+  with_server(() => {
+    ignored = new_trainer("tess").ask_for_plan()
+    move_clock(day * 31)
+    tess = new_session("tess")
+    expect becomes_true(10s, () => planned_on(tess) == "2027-04-01")
+    expect tess.try_approving(ignored).status() == 404
+  })
+}
+
 test "a server that was down for months makes one plan when it's back" with scenarios {
   with_server(() => {
     _ = new_trainer("tess")

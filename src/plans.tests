@@ -22,6 +22,7 @@ test "a plan follows the clients' profiles, and moves nobody until it's approved
 
     expect tess.try_approving(made.text_at("id")).text_at("status") == "approved"
     expect tess.outline() == "ann cy ed, bo di flo /"
+    expect refusal(tess.api.post("/plans/{made.text_at("id")}/reject", "")) == "409 decided"
   })
 }
 
@@ -31,6 +32,7 @@ test "only the trainer's own latest plan can be decided, and only once" with sce
     ann = new_clients(tess, "ann bo cy")[0]
     (replaced, id, _) = (tess.ask_for_plan(), tess.ask_for_plan(), tom.ask_for_plan())
     expect tess.try_approving(replaced).status() == 404
+    expect tess.api.post("/plans/{replaced}/reject", "").status() == 404
     expect tom.try_approving(id).status() == 404 and ann.try_approving(id).status() == 403
     expect tess.api.post("/plans/{id}/reject", "").text_at("status") == "rejected"
     expect refusal(tess.try_approving(id)) == "409 decided"
