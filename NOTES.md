@@ -9,7 +9,8 @@ The spec doesn't settle these. Each has the answer that the program gives today.
 - **May the trainer read the posts?** No, because the circles are private. The trainer sees counts.
 - **May someone still read a circle that they've left?** No, not even their own posts. If they come
   back, they read only what's written from then on. So a merger keeps only the host circle's posts.
-- **Who learns of a request to be kept apart?** The trainer, but not the other person. It ends if
+- **Who learns of a request to be kept apart?** The trainer, but not the other person. If the two
+  were circle mates, though, the other sees the asker leave at once, and may guess why. It ends if
   either account is deleted, so someone who is invited back under a new account has to be named again.
 - **May clients see who else their trainer has?** Active clients see each other's names, since they
   need them to name a friend, or someone to be kept apart from, before they're placed.
@@ -17,7 +18,8 @@ The spec doesn't settle these. Each has the answer that the program gives today.
 
 ## What must always hold
 1. Every active client is in one circle within the size limits, or is listed as unplaced.
-2. I never share a circle with someone I asked to be kept apart from.
+2. I never share a circle with someone I asked to be kept apart from. Only I can withdraw that,
+   and no other client is told that I asked.
 3. Nobody reads what I wrote to my circle unless they were in it when I wrote it.
 4. Nobody is put into a circle unless the trainer approves.
 5. A plan makes only a few changes, and never parts circle mates who really answer each other.
@@ -29,7 +31,8 @@ Measuring
 - Only posts of the past 30 days count. One is answered once someone other than its author replies,
   and is unanswered if nobody has after two days.
 - A client's and a circle's counts cover only what members wrote since they joined that circle. Who
-  answers whom is counted across circles, and only among active clients.
+  answers whom is counted across circles, and only among active clients. A post stays answered
+  when the one who answered it becomes inactive.
 - Two people really answer each other (a *bond*) if each has answered two of the other's posts.
 - A client is *overlooked* if two or more of their posts are unanswered, and fewer are answered.
 - A circle is *new* until half of its members have been in it for 14 days. Then it's *quiet* if it has
