@@ -43,6 +43,22 @@ test "the unplaced who answer each other stay together where there's room" {
   expect outcome(facts) == "abcde fghixy /"
 }
 
+fn are_together(facts: Facts, one: Str, other: Str) -> Bool {
+  circles = outcome(facts).cut('/').0
+  circles.words().any(circle => circle.contains(one) and circle.contains(other))
+}
+
+test "two friends who join together share a circle" {
+  var founders = world("", "abcdef"), latecomers = world("abcde fghi", "xy")
+  befriend(edit founders, "c", "d")
+  expect are_together(founders, "c", "d")
+
+  latecomers.now = Moment.epoch()
+  set_time(edit latecomers, "abcdex", :morning)
+  befriend(edit latecomers, "x", "y")
+  expect outcome(latecomers) == "abcde fghixy /"
+}
+
 test "being kept apart outweighs any bond or friendship" {
   var facts = world("", "abcd", Limits { min: 2, max: 4 })
   bond(edit facts, "a", "b")

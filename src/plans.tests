@@ -185,3 +185,21 @@ test "a plan takes someone who is unplaced back to a person they really answer" 
     expect made.json_at("changes.0.moves.0.reasons") == `["unplaced","answer_each_other"]`
   })
 }
+
+test "someone who is back from a break returns to their bond, though others have joined"
+    with scenarios {
+  with_server(() => {
+    tess = new_trainer("tess")
+    [ann, .., flo] = tess.new_circle(1, "ann bo cy di ed flo") else panic("there are six")
+    _ = (tess.new_circle(2, "g h i j k"), tess.new_circle(3, "l m n o p"))
+    for _ in 0..2 {
+      ann.reply(flo.post("ran"))
+      flo.reply(ann.post("swam"))
+    }
+
+    for is_active in [false, true] { tess.set_active(flo, is_active) }
+    _ = new_clients(tess, "y z")
+    expect tess.try_approving(tess.ask_for_plan()).status() == 200
+    expect tess.outline() == "ann bo cy di ed flo, g h i j k y, l m n o p z /"
+  })
+}
