@@ -1,11 +1,15 @@
 import ./profile { PartOfDay }
-import ./roster { Limits, Move }
+import ./roster { Limits, Move, Roster }
 import ./worlds { befriend, bond, enliven, ids, keep_apart, overlook, set_goal, set_time, world }
+
+fn roster_after(facts: Facts) -> Roster {
+  plan.carry_out(propose(facts), facts.roster, facts.activity, facts.now)
+    else panic("a plan can be carried out")
+}
 
 // The circles after the plan and then the unplaced, as in "abc def / g".
 fn outcome(facts: Facts) -> Text {
-  after = plan.carry_out(propose(facts), facts.roster, facts.activity, facts.now)
-    else panic("a plan can be carried out")
+  after = roster_after(facts)
   circles = after.circles().map(number => after.members(number).sorted().join(""))
   "{circles.sorted().join(" ")} / {after.unplaced().sorted().join("")}".trim()
 }
@@ -43,15 +47,11 @@ test "the unplaced who answer each other stay together where there's room" {
   expect outcome(facts) == "abcde fghixy /"
 }
 
-fn are_together(facts: Facts, one: Str, other: Str) -> Bool {
-  circles = outcome(facts).cut('/').0
-  circles.words().any(circle => circle.contains(one) and circle.contains(other))
-}
-
 test "two friends who join together share a circle" {
   var founders = world("", "abcdef"), latecomers = world("abcde fghi", "xy")
   befriend(edit founders, "c", "d")
-  expect are_together(founders, "c", "d")
+  formed = roster_after(founders)
+  expect formed.seats.size == 6 and formed.circle_of("c") == formed.circle_of("d")
 
   latecomers.now = Moment.epoch()
   set_time(edit latecomers, "abcdex", :morning)
@@ -346,4 +346,108 @@ test "nobody is taken out of a busy circle without good cause" (
   newcomers: Few,
 ) {
   expect_good_cause(busy_world(standings, spread, newcomers))
+}
+
+type Newcomers = List<PartOfDay> where it.size <= 7
+type Circles = List<(Few, PartOfDay)> where it.size <= 3
+
+// New circles, whose members can't be moved yet, and two or more newcomers. Each trains at one
+// time.
+data Intake { smallest: Few, spread: Few, circles: Circles, newcomers: Newcomers }
+
+fn Intake.facts(self) -> Facts {
+  limits = Limits { min: @smallest + 2, max: @smallest + 2 + @spread }
+  var circles = List<Text>()
+  for i, (extra, _) in @circles {
+    circles.push(
+      ["ABCDEFGH", "IJKLMNOP", "QRSTUVWX"][i].first_bytes(limits.min + extra % (@spread + 1))
+    )
+  }
+
+  var facts = world(circles.join(" "), letters.first_bytes(@newcomers.size + 2), limits)
+  facts.now = Moment.epoch()
+  for i, (_, time) in @circles { set_time(edit facts, circles[i], time) }
+  for who, time in @newcomers { set_time(edit facts, letter(who), time) }
+  facts
+}
+
+// Ties a newcomer to anyone else, and returns the two.
+fn add_tie(edit facts: Facts, newcomer: Who, pick: Who, is_bond: Bool) -> (Text, Text) {
+  unplaced = facts.roster.unplaced()
+  one = unplaced[newcomer % unplaced.size]
+  others = facts.roster.active.keys().reversed().filter(id => id != one)
+  other = others[pick % others.size]
+  if is_bond { bond(edit facts, one, other) } else { befriend(edit facts, one, other) }
+  (one, other)
+}
+
+// Whether this many newcomers can have seats with the two together. With nobody to keep apart,
+// that's only a matter of counting.
+fn could_share(before: Roster, other: Str, seated: Int) -> Bool {
+  Limits { min, max } = before.limits
+  free = before.circles().map(circle => max - before.members(circle).size)
+  for formed in 0..=seated / min {
+    if seated > formed * max + free.sum() { continue }
+    spare = seated - formed * min
+    can_share = match before.circle_of(other) {
+      some(circle) => spare >= 1 and free[circle - 1] >= 1
+      none => formed > 0 or (spare >= 2 and free.any(seats => seats >= 2))
+    }
+
+    if can_share { return true }
+  }
+
+  false
+}
+
+test "two with a tie are seated together whenever the numbers allow it" (
+  intake: Intake,
+  newcomer: Who,
+  pick: Who,
+  is_bond: Bool,
+) {
+  var facts = intake.facts()
+  (one, other) = add_tie(edit facts, newcomer, pick, is_bond)
+  after = roster_after(facts)
+  if after.seats.has(one) and after.seats.has(other) {
+    expect (after.circle_of(one) == after.circle_of(other))
+      == could_share(facts.roster, other, after.seats.size - facts.roster.seats.size)
+  }
+}
+
+test "the trainer can't add a tie to a plan's by just moving a newcomer, or swapping two" (
+  intake: Intake,
+  picks: List<(Who, Who, Bool)>,
+  avoidances: List<(Who, Who)>,
+) {
+  var facts = intake.facts()
+  ties = picks.first_items(4).map(((one, pick, is_bond)) => add_tie(edit facts, one, pick, is_bond))
+  (newcomers, everyone) = (facts.roster.unplaced(), facts.roster.active.keys())
+  for (who, pick) in avoidances.first_items(3) {
+    (asker, other) = (newcomers[who % newcomers.size], everyone[pick % everyone.size])
+    if asker != other { keep_apart(edit facts, asker, other) }
+  }
+
+  planned = roster_after(facts)
+  kept = ties_kept(planned, ties)
+  seated = newcomers.filter(id => planned.seats.has(id))
+  for one in seated {
+    joins = planned.circles().map(to => List.filled(1, Move { client: one, to }))
+    swaps = seated.map(
+      other => List.filled(1, Move { client: one, to: planned.circle_of(other) })
+        + [Move { client: other, to: planned.circle_of(one) }]
+    )
+    for moves in joins + swaps {
+      var edited = copy planned
+      edited.regroup(moves, facts.now) catch _ { continue }
+      kept_then = ties_kept(edited, ties)
+      expect kept_then == kept or not kept_then.has_all(kept)
+    }
+  }
+}
+
+fn ties_kept(roster: Roster, ties: [(Text, Text)]) -> Set<(Text, Text)> {
+  Set.of(ties.filter(((one, other)) => {
+    roster.seats.has(one) and roster.circle_of(one) == roster.circle_of(other)
+  }))
 }
