@@ -9,6 +9,14 @@ pub type Party = List<Person>
 
 pub data Circle { number: CircleNumber, members: List<Person>, mood: Mood }
 
+// An empty circle, with the lowest number that the others leave free.
+pub fn new_circle(others: [Circle]) -> Circle {
+  taken = Set.of(others.map(circle => Int(circle.number)))
+  var number = 1
+  while taken.has(number) { number += 1 }
+  Circle { number: CircleNumber(number), members: [], mood: :new }
+}
+
 // A position in `Draft.circles`.
 pub type CircleIndex = Int
 
@@ -30,6 +38,7 @@ pub type Draft {
   regrouped: Set<CircleIndex> = Set(),  // the circles that a regrouping has changed
   regroupings: Int = 0,
   homes: List<CircleIndex?>,  // each person's circle
+  was_unplaced: List<Bool>,
 }
 
 pub fn Draft.new(take facts: Facts) -> Draft {
@@ -43,11 +52,14 @@ pub fn Draft.new(take facts: Facts) -> Draft {
 
   homes =
     List.filled_by(matches.ids.size, person => circles.find_where(it => it.members.has(person)))
-  Draft { facts, matches, limits: roster.limits, circles, homes }
+  was_unplaced = homes.map(home => home is none)
+  Draft { facts, matches, limits: roster.limits, circles, homes, was_unplaced }
 }
 
-// Those who were unplaced when the draft began.
-pub fn Draft.unplaced(self) -> List<Person> {
+// A newcomer is someone who was unplaced when the draft began.
+pub fn Draft.is_newcomer(self, person: Person) -> Bool { @was_unplaced[person] }
+
+pub fn Draft.newcomers(self) -> List<Person> {
   @matches.people(id => not @facts.roster.seats.has(id))
 }
 
@@ -112,12 +124,9 @@ pub fn Draft.best_circle(self, circles: [Circle], party: [Person]) -> CircleInde
   open.min().map(((_, _, at)) => at)
 }
 
-// Starts a circle of these people, under the lowest number that's free.
+// Starts a circle of these people.
 pub fn Draft.form(edit self, founders: [Person]) {
-  taken = Set.of(@circles.map(circle => Int(circle.number)))
-  var number = 1
-  while taken.has(number) { number += 1 }
-  @circles.push(Circle { number: CircleNumber(number), members: [], mood: :new })
+  @circles.push(new_circle(@circles))
   @decide(:form, steps_to(@circles.size - 1, founders))
 }
 

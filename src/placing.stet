@@ -1,10 +1,25 @@
 // Finds circles for the unplaced.
-import ./draft { Draft, Party }
+import ./draft { Circle, Draft, Party }
 import ./matching { Person }
+import ./reuniting
 
 pub fn place_unplaced(edit draft: Draft) {
+  // Seating one party after another can leave people apart who could be together.
+  var trial = copy draft
+  seat_in_turn(edit trial)
+  adopt(edit draft, reuniting.reunite(trial))
+  var waiting = split_up(draft.newcomers().filter(person => draft.circle_of(person) is none))
+
+  // Borrowing frees seats too, which may suit those who are still left.
+  while draft.may_regroup() and form_circle(edit draft, edit waiting, may_borrow: true) {
+    fill_seats(edit draft, edit waiting)
+  }
+}
+
+// Seats the newcomers without moving anyone else.
+fn seat_in_turn(edit draft: Draft) {
   // A chain of bonds may be too long for one circle, or link two people who are kept apart.
-  var waiting = draft.matches.parties(draft.unplaced()).flat_map(party => {
+  var waiting = draft.matches.parties(draft.newcomers()).flat_map(party => {
     can_share = party.size <= draft.limits.max and not draft.matches.clash(party, party)
     if can_share { List.filled(1, party) } else { split_up(party) }
   })
@@ -14,11 +29,17 @@ pub fn place_unplaced(edit draft: Draft) {
   // It's better to be placed without one's party than not at all.
   waiting = waiting.flat_map(party => split_up(party))
   place(edit draft, edit waiting)
+}
 
-  // Borrowing frees seats too, which may suit those who are still left.
-  while draft.may_regroup() and form_circle(edit draft, edit waiting, may_borrow: true) {
-    fill_seats(edit draft, edit waiting)
+// Seats the newcomers as these circles have them. The draft's own circles come first in the list.
+fn adopt(edit draft: Draft, circles: [Circle]) {
+  existing = draft.circles.size
+  for at, circle in circles[..existing] {
+    newcomers = circle.members.filter(person => draft.is_newcomer(person))
+    for party in draft.matches.parties(newcomers) { draft.place(party, at) }
   }
+
+  for circle in circles[existing..] { draft.form(circle.members) }
 }
 
 fn split_up(party: Party) -> List<Party> { party.map(person => List.filled(1, person)) }

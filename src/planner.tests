@@ -59,6 +59,23 @@ test "two friends who join together share a circle" {
   expect outcome(latecomers) == "abcde fghixy /"
 }
 
+// Seated in turn, "h" is left with just the seat beside "c".
+test "a newcomer whom the others make room for is seated with their friend" {
+  var facts = world("AB IJ", "abcdefgh", Limits { min: 2, max: 3 })
+  facts.now = Moment.epoch()
+  set_time(edit facts, "ABIJa", :afternoon)
+  set_time(edit facts, "b", :evening)
+  set_time(edit facts, "cd", :morning)
+  set_time(edit facts, "ef", :midday)
+  befriend(edit facts, "f", "h")
+  befriend(edit facts, "a", "g")
+  keep_apart(edit facts, "c", "h")
+  after = roster_after(facts)
+  expect after.unplaced().is_empty()
+  expect after.circle_of("f") == after.circle_of("h")
+    and after.circle_of("a") == after.circle_of("g")
+}
+
 test "being kept apart outweighs any bond or friendship" {
   var facts = world("", "abcd", Limits { min: 2, max: 4 })
   bond(edit facts, "a", "b")

@@ -1,0 +1,199 @@
+// Rearranges a draft's newcomers, so that more of them are with someone they have a tie to: a bond,
+// or a mutual friendship. Nobody else moves, and nobody loses their seat.
+import ./draft { Circle, CircleIndex, Draft, mood_points, new_circle }
+import ./matching { Pair, Person }
+import ./roster { CircleNumber }
+
+// A bond counts for more than any number of friendships.
+data Ties is Ordered { bonds: Int = 0, friendships: Int = 0 }
+
+fn Ties.add(edit self, pair: Pair) {
+  @bonds += Int(pair.are_bonded)
+  @friendships += Int(pair.are_friends)
+}
+
+// Returns the draft's circles as they should be. Those that it didn't form keep their positions.
+pub fn reunite(draft: Draft) -> List<Circle> {
+  var circles = copy draft.circles
+
+  // This ends, because each change raises the merit.
+  loop {
+    before = merit(draft, circles)
+    for person in draft.newcomers() {
+      if improved_for(draft, circles, person) is some(better) { circles = better }
+    }
+
+    if merit(draft, circles) == before { return circles }
+  }
+}
+
+// How many people have a seat, and then how many ties are kept.
+fn merit(draft: Draft, circles: [Circle]) -> (Int, Ties) {
+  var ties = Ties {}
+  for circle in circles {
+    for at, one in circle.members {
+      for other in circle.members[..at] { ties.add(draft.matches.pair(one, other)) }
+    }
+  }
+
+  (circles.sum(circle => circle.members.size), ties)
+}
+
+// A better seating, in which this person has a seat at last, or has joined someone.
+fn improved_for(draft: Draft, circles: [Circle], person: Person) -> List<Circle>? {
+  home = circle_of(circles, person) else return best_anywhere(draft, circles, [person])
+  party = draft.matches.parties(newcomers_in(draft, home)).first_where(it => it.has(person))
+    else panic("each newcomer is in a party")
+  at_home = ties_to(draft, party, home.members)
+  hosts = circles.filter(host => ties_to(draft, party, host.members) > at_home)
+  if best_among(draft, circles, party, hosts) is some(better) { return better }
+
+  // Two who each have nobody may yet meet in a third circle.
+  if not is_alone(draft, circles, person) { return none }
+  for other in draft.newcomers() {
+    if ties_to(draft, [person], [other]) > Ties {}
+        and is_alone(draft, circles, other)
+        and best_anywhere(draft, circles, [person, other]) is some(better) {
+      return better
+    }
+  }
+
+  none
+}
+
+// This tries a new circle too.
+fn best_anywhere(draft: Draft, circles: [Circle], party: [Person]) -> List<Circle>? {
+  hosts = circles + [new_circle(circles)]
+  best_among(draft, hosts, party, hosts)
+}
+
+// The best way to seat a party in one of the hosts, or none if it's no better than what there is.
+fn best_among(draft: Draft, circles: [Circle], party: [Person], hosts: [Circle]) -> List<Circle>? {
+  if draft.matches.clash(party, party) { return none }
+  seatings = hosts.filter_map(host => seat_together(draft, circles, party, host.number))
+  best = try seatings.max_by(it => (merit(draft, it), comfort(draft, it)))
+  if merit(draft, best) > merit(draft, circles) { best } else { none }
+}
+
+// How well the circles suit the newcomers in them.
+fn comfort(draft: Draft, circles: [Circle]) -> Int {
+  circles.sum(circle => newcomers_in(draft, circle).sum(person => {
+    draft.matches.fit(person, circle.members) + mood_points(circle.mood)
+  }))
+}
+
+// Puts a party in the host circle, and moves other newcomers until every circle follows the rules
+// again. Returns none if it finds no way to.
+fn seat_together(
+  draft: Draft,
+  circles: [Circle],
+  party: [Person],
+  number: CircleNumber,
+) -> List<Circle>? {
+  var after = copy circles, displaced = List<Person>()
+  host = after.find_where(circle => circle.number == number) else panic("the host is a circle")
+  unseat(edit after, party)
+  after[host].members.extend(party)
+
+  while after[host].members.size > draft.limits.max
+      or draft.matches.clash(party, after[host].members) {
+    leaver = try readiest_to_leave(draft, after, host, party)
+    unseat(edit after, [leaver])
+    displaced.push(leaver)
+  }
+
+  // A circle that's too small is one that the draft has formed, so it can be given up.
+  for at in 0..after.size {
+    while not draft.can_stand(after[at].members) {
+      if readiest_to_join(draft, after, at, party, displaced) is some(joiner) {
+        unseat(edit after, [joiner])
+        displaced.retain(it => it != joiner)
+        after[at].members.push(joiner)
+      } else {
+        displaced.extend(after[at].members)
+        after[at].members.clear()
+      }
+    }
+  }
+
+  after.retain(circle => not circle.members.is_empty())
+  for person in displaced {
+    to = try draft.best_circle(after, [person])
+    after[to].members.push(person)
+  }
+
+  after
+}
+
+// Of the newcomers in the party's way who have somewhere else to go, the one with least to lose.
+fn readiest_to_leave(
+  draft: Draft,
+  circles: [Circle],
+  host: CircleIndex,
+  party: [Person],
+) -> Person? {
+  members = circles[host].members
+  others = circles.filter(it => it.number != circles[host].number and not it.members.is_empty())
+  able = newcomers_in(draft, circles[host]).filter(person => {
+    not party.has(person) and others.any(circle => draft.appeal(circle, [person]) is not none)
+  })
+
+  able.min_by(person => {
+    could_stay = not draft.matches.clash([person], party)
+    (could_stay, ties_to(draft, [person], members), draft.matches.fit(person, members))
+  })
+}
+
+// Who would best make up a circle's numbers: someone who is displaced, or else a newcomer whose own
+// circle can spare them.
+fn readiest_to_join(
+  draft: Draft,
+  circles: [Circle],
+  short: CircleIndex,
+  party: [Person],
+  displaced: [Person],
+) -> Person? {
+  members = circles[short].members
+  can_join = displaced.filter(it => not draft.matches.clash([it], members))
+  if can_join.max_by(it => draft.matches.fit(it, members)) is some(best) { return best }
+
+  var spare = List<(Ties, Int, Person)>()
+  for home in circles {
+    if home.members.size <= draft.limits.min { continue }
+    for person in newcomers_in(draft, home) {
+      if party.has(person) or draft.matches.clash([person], members) { continue }
+      loss = draft.matches.fit(person, home.members) - draft.matches.fit(person, members)
+      spare.push((ties_to(draft, [person], home.members), loss, person))
+    }
+  }
+
+  spare.min().map(((_, _, person)) => person)
+}
+
+fn unseat(edit circles: [Circle], people: [Person]) {
+  for edit circle in circles { circle.members.retain(it => not people.has(it)) }
+}
+
+fn circle_of(circles: [Circle], person: Person) -> Circle? {
+  circles.first_where(circle => circle.members.has(person))
+}
+
+fn newcomers_in(draft: Draft, circle: Circle) -> List<Person> {
+  circle.members.filter(person => draft.is_newcomer(person))
+}
+
+// Whether someone has a seat, but no tie to anyone beside them.
+fn is_alone(draft: Draft, circles: [Circle], person: Person) -> Bool {
+  circle_of(circles, person) is some(home) and ties_to(draft, [person], home.members) == Ties {}
+}
+
+// The ties between a party and the others in a group.
+fn ties_to(draft: Draft, party: [Person], group: [Person]) -> Ties {
+  var ties = Ties {}
+  for other in group {
+    if party.has(other) { continue }
+    for one in party { ties.add(draft.matches.pair(one, other)) }
+  }
+
+  ties
+}
