@@ -64,6 +64,19 @@ test "a plan that has been overtaken is stale" with scenarios {
   })
 }
 
+test "moves that change no seat leave a plan pending" with scenarios {
+  with_server(() => {
+    tess = new_trainer("tess")
+    (circle, di) = (tess.new_circle(1, "ann bo cy"), tess.new_client("di"))
+    id = tess.ask_for_plan()
+    tess.move(circle, 1)
+    tess.move([di], none)
+    tess.move([], none)
+    expect tess.plan_status() == "pending"
+    expect tess.try_approving(id).status() == 200 and tess.outline() == "ann bo cy di /"
+  })
+}
+
 test "a request to be kept apart holds, however it races with an approval" with scenarios {
   with_server(() => {
     tess = new_trainer("tess")
