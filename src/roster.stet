@@ -25,7 +25,7 @@ pub type Roster {
   pub readonly active: Set<Text> = Set(),
   pub readonly seats: Map<Text, Seat> = Map(),    // An active client with no seat is unplaced.
   pub readonly apart: Set<(Text, Text)> = Set(),  // who asked, and about whom
-  pub readonly version: Size = 0,                 // It goes up whenever the seats change.
+  pub readonly version: Size = 0,                 // It goes up just when the seats change.
 }
   // Only an active client is in a circle.
   claim every client, _ in @seats { @active.has(client) }
@@ -45,6 +45,12 @@ pub type Roster {
   // A seat is dated by the change that gave it. `moving_exposes_nothing` rests on these two.
   claim every _, seat in @seats { seat.since_version <= @version }
   claim every method { @follows(old self) }
+
+  // The version tells whether anyone's seat has changed, which is what makes a plan stale.
+  claim every method {
+    (@version == old @version)
+      == every client: Text { @seats.get(client) == (old @seats).get(client) }
+  }
 
 pub Roster is store.Row
 
