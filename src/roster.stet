@@ -273,6 +273,7 @@ pub fn Roster.regroup(edit self, moves: [Move], now: Moment) {
 
   if not are_within(seats, @limits) { fail Refusal.circle_size }
   if @apart.any(pair => share_a_circle(seats, pair.0, pair.1)) { fail Refusal.kept_apart }
+  if seats == @seats { return }
   @seats = seats
   @version += 1
 }
