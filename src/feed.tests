@@ -70,3 +70,15 @@ test "a wait runs from the latest reply, or else from signing up" with scenarios
     expect order_for(ann) == "cy bo di"
   })
 }
+
+test "a post to a new circle is in its feed, even if the clock has gone back" with scenarios {
+  with_server(() => {
+    tess = new_trainer("tess")
+    (ann, ed) = (tess.new_circle(1, "ann bo cy di")[0], tess.new_circle(2, "ed flo gus")[0])
+    _ = ann.post("before")
+    move_clock(-1h)
+    tess.move([ann], 2)
+    _ = ann.post("after")
+    expect ed.reads() == "after" and first_entry(ed) == "after"
+  })
+}
