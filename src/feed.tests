@@ -82,3 +82,33 @@ test "a post to a new circle is in its feed, even if the clock has gone back" wi
     expect ed.reads() == "after" and first_entry(ed) == "after"
   })
 }
+
+// Before each of Ann's posts, the clock moves by some hours, and she or Bo may leave and come back.
+type Rejoiner = nobody | author | reader
+type Hours = Int where -30 <= it <= 30
+type Turns = List<(Hours, Rejoiner)> where it.size <= 6
+
+// The model has no versions, and goes by the order of events and not by their times.
+test "whatever the clock does, an entry has the latest posts that can be answered" (turns: Turns)
+    with scenarios {
+  with_server(() => {
+    tess = new_trainer("tess")
+    [ann, bo, ..] = tess.new_circle(1, "ann bo cy di") else panic("four")
+    var hour = 0, answerable = List<(Text, Int)>()  // newest first
+    for at, (hours, rejoiner) in turns {
+      move_clock(1h * hours + 1m)
+      hour += hours
+      if rejoiner is not :nobody {
+        who = if rejoiner is :author { ann } else { bo }
+        for to in [none, some(1)] { tess.move([who], to) }
+        answerable.clear()
+        expect first_entry(bo) == ""
+      }
+
+      _ = ann.post("{at}")
+      answerable.insert(0, ("{at}", hour))
+      recent = answerable.find_where(((_, posted)) => hour - posted >= 24) else answerable.size
+      expect first_entry(bo) == answerable[..recent].map(it => it.0).join(" ")
+    }
+  })
+}
