@@ -95,10 +95,11 @@ fn waiting_since(state: State, client: Str) -> Moment {
 }
 
 // An author's posts of the past day, newest first. If there are none, it's their last one, so that
-// there's still something to answer.
+// there's still something to answer. A post that predates either one's seat ends the walk, since
+// all that were written before it do too.
 fn latest_posts(state: State, reader: AsClient, author: Str, now: Moment) -> List<PostView> {
   var shown = List<PostView>()
-  for row in state.posts.all_by(it => it.author).under(author).reversed() {
+  for row in state.posts.all_with_key(it => it.written_by, author).reversed() {
     post = row.value()
     if post.at <= now - 24h and not shown.is_empty() { break }
     if not post.reaches_author(reader.roster) { break }

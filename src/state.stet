@@ -35,12 +35,16 @@ pub FriendIndexes is store.Indexes<(Text, Text), Friendship> {
 pub data PostIndexes {
   audience: store.Index<(Text, Int, Int)>,  // practice, circle and version
   author: store.Index<(Text, Moment)>,
+
+  // By author, and then by id. That's the order of writing, even if the clock has been set back.
+  written_by: store.Index<Text>,
 }
 
 pub PostIndexes is store.Indexes<(Text, Text), Message> {
   fn add_keys(edit self, _key: (Text, Text), post: Message) {
     @audience.add((post.practice, post.audience.circle, post.audience.version))
     @author.add((post.author, post.at))
+    @written_by.add(post.author)
   }
 }
 
