@@ -3,9 +3,16 @@
 ## Open questions
 The spec doesn't settle these. Each has the answer that the program gives today.
 - **Who leaves when two people in one circle are to be kept apart?** The one who asked, at once, so
-  that nobody can push another person out. The trainer can then rearrange them.
+  that nobody can push another person out of a circle that goes on. The trainer can then rearrange
+  them.
 - **What happens to a circle that someone's leaving makes too small?** It closes, and the rest are
-  listed as unplaced, since the spec allows no circle outside the limits.
+  listed as unplaced, since the spec allows no circle outside the limits. So any member of a circle of
+  the smallest size can close it, by a request to be kept apart that they withdraw at once. Its posts
+  are then lost to all of them, even if they're put together again. Plans often form such circles.
+- **Should an overlooked client be moved out of a lively circle of the smallest size?** It happens
+  only by a swap with someone else who needs a move, so they may stay overlooked month after month.
+- **Should someone who never posts lead the feed?** They do, with nothing to answer, and ahead of
+  those whose posts are waiting, since they've gone longest without a reply.
 - **May the trainer read the posts?** No, because the circles are private. The trainer sees counts.
 - **May someone still read a circle that they've left?** No, not even their own posts. If they come
   back, they read only what's written from then on. So a merger keeps only the host circle's posts.
@@ -14,7 +21,14 @@ The spec doesn't settle these. Each has the answer that the program gives today.
   either account is deleted, so someone who is invited back under a new account has to be named again.
 - **May clients see who else their trainer has?** Active clients see each other's names, since they
   need them to name a friend, or someone to be kept apart from, before they're placed.
-- **Who may become a trainer?** Anyone who can reach the server.
+- **Who may become a trainer?** Anyone who can reach the server. Posts never expire, so a stranger
+  with 500 clients of their own can add about 0.5 GB a day. Once memory is full, everyone's posts are
+  refused with 507, and so are most requests to be kept apart.
+- **What if someone forgets their password?** There's no way to reset or change one. A client has to be
+  deleted and invited again, which erases their posts, and ends others' requests to be kept apart from
+  them without telling anyone.
+- **What if the server's clock has been far ahead?** No monthly plan is made until the date that was
+  set then, though `POST /plans` still works.
 
 ## What must always hold
 1. Every active client is in one circle within the size limits, or is listed as unplaced.
