@@ -1,34 +1,7 @@
 # Notes
 
 ## Open questions
-The spec doesn't settle these. Each has the answer that the program gives today.
-- **Who leaves when two people in one circle are to be kept apart?** The one who asked, at once, so
-  that nobody can push another person out of a circle that goes on. The trainer can then rearrange
-  them.
-- **What happens to a circle that someone's leaving makes too small?** It closes, and the rest are
-  listed as unplaced, since the spec allows no circle outside the limits. So any member of a circle of
-  the smallest size can close it, by a request to be kept apart that they withdraw at once. Its posts
-  are then lost to all of them, even if they're put together again. Plans often form such circles.
-- **Should an overlooked client be moved out of a lively circle of the smallest size?** It happens
-  only by a swap with someone else who needs a move, so they may stay overlooked month after month.
-- **Should someone who never posts lead the feed?** They do, with nothing to answer, and ahead of
-  those whose posts are waiting, since they've gone longest without a reply.
-- **May the trainer read the posts?** No, because the circles are private. The trainer sees counts.
-- **May someone still read a circle that they've left?** No, not even their own posts. If they come
-  back, they read only what's written from then on. So a merger keeps only the host circle's posts.
-- **Who learns of a request to be kept apart?** The trainer, but not the other person. If the two
-  were circle mates, though, the other sees the asker leave at once, and may guess why. It ends if
-  either account is deleted, so someone who is invited back under a new account has to be named again.
-- **May clients see who else their trainer has?** Active clients see each other's names, since they
-  need them to name a friend, or someone to be kept apart from, before they're placed.
-- **Who may become a trainer?** Anyone who can reach the server. Posts never expire, so a stranger
-  with 500 clients of their own can add about 0.5 GB a day. Once memory is full, everyone's posts are
-  refused with 507, and so are most requests to be kept apart.
-- **What if someone forgets their password?** There's no way to reset or change one. A client has to be
-  deleted and invited again, which erases their posts, and ends others' requests to be kept apart from
-  them without telling anyone.
-- **What if the server's clock has been far ahead?** No monthly plan is made until the date that was
-  set then, though `POST /plans` still works.
+None.
 
 ## What must always hold
 1. Every active client is in one circle within the size limits, or is listed as unplaced.
@@ -37,10 +10,25 @@ The spec doesn't settle these. Each has the answer that the program gives today.
 3. Nobody reads what I wrote to my circle unless they were in it when I wrote it.
 4. Nobody is put into a circle unless the trainer approves.
 5. A plan makes only a few changes, and never parts circle mates who really answer each other.
-6. My feed starts with the circle mate who has gone longest without a reply.
-7. One trainer's clients, circles and plans are out of reach of every other trainer and their clients.
+6. If a circle mate has a post waiting for me, my feed starts with whichever such mate has gone longest
+   without a reply, and shows me a waiting post.
+7. Neither my feed's posts nor its `waiting` marks tell of a post that I may not read.
+8. One trainer's clients, circles and plans are out of reach of every other trainer and their clients.
 
 ## Other rules
+Circles
+- When two people in one circle are to be kept apart, the one who asked leaves at once.
+- A circle that someone's leaving makes too small closes, and the rest are listed as unplaced. Its posts
+  are lost to all of them, even if they're put together again.
+- Nobody reads a circle that they've left, not even their own posts. If they come back, they read only
+  what's written from then on. So a merger keeps only the host circle's posts.
+- The trainer sees counts, and never the posts.
+- Active clients see the names of their trainer's other active clients.
+
+Requests to be kept apart
+- The trainer learns of a request, but the other person doesn't. If the two were circle mates, the
+  other sees the asker leave, and may guess why.
+
 Measuring
 - Only posts of the past 30 days count. One is answered once someone other than its author replies,
   and is unanswered if nobody has after two days.
@@ -54,11 +42,14 @@ Measuring
 
 Plans
 - One is made on the first of each month in UTC, or when the server is next up. Any new plan replaces
-  the last one, decided or not.
+  the last one, decided or not. If the clock has been far ahead, no monthly plan is made until the
+  date that was set then, though `POST /plans` still works.
 - It tries to place all of the unplaced, and has up to three changes that take people out of
   circles. It moves nobody twice, and nobody who joined their circle in the past 14 days.
 - It takes someone out of a circle only if they're overlooked, if the circle is quiet, or to make up
   the numbers of a new circle for people who would otherwise stay unplaced.
+- An overlooked client leaves a lively circle of the smallest size only by a swap with someone else
+  who needs a move.
 - It never moves anyone into a quiet circle from one that isn't quiet.
 - In choosing a circle, a bond counts for most, then a mutual friend, then shared times, a lively
   circle and earlier replies, and then shared goals.
@@ -74,10 +65,19 @@ Posts and feeds
   author has left the circle.
 - A client's wait runs from the last reply that someone else gave them in any circle, or else from
   signing up. The feed is worked out afresh for each request, and doesn't show the waits.
-- The feed has each member's posts of the past 24 hours, or else their last one.
+- A post is *waiting*, for a reader, if it's under seven days old, the reader may reply to it, and
+  nobody but its author has replied. Having used up the day's replies doesn't change that.
+- Circle mates with a waiting post come first, and then the others. In each group the longest wait
+  comes first.
+- The feed has each member's posts of the past 24 hours, or else their last one. If none of those is
+  waiting but an earlier one is, the newest such post is added at the end.
 
 Accounts
 - A name is both the login and what others see, and is unique on the server.
+- Anyone may become a trainer, unless the server has a `TRAINER_KEY`. Then a sign-up without that key
+  gets 403 `bad_key`, whatever else is wrong with it.
+- A password can't be changed or reset, since a trainer who could reset one could read that client's
+  circle. A client who forgets theirs has to be deleted and invited again.
 - An invitation works once, for seven days.
 - Only the trainer makes a client inactive or active. An inactive client reads no posts,
   but can still manage their own profile and lists. They come back as unplaced.
@@ -88,3 +88,4 @@ Quotas
 - A trainer has up to 500 clients and 500 open invitations.
 - A client names up to 50 friends and 50 people to be kept apart from, and in any 24 hours writes up
   to 20 posts and 100 replies, of up to 2,000 characters each.
+- Posts never expire. Once memory is full, they're refused with 507.
