@@ -87,6 +87,16 @@ pub fn User.set_active(self, client: User, is_active: Bool) {
   expect @api.put("/clients/{client.id}/active", "\{\"active\":{is_active}}").status() == 200
 }
 
+pub fn User.dismiss(self, client: User) {
+  expect @api.delete("/clients/{client.id}").status() == 204
+}
+
+// Deletes the account that signed up under this name.
+pub fn User.leave(self, name: Str) {
+  confirmation = json.object().put("password", "{name} password").finish()
+  expect @api.call("DELETE", "/me", confirmation).status() == 204
+}
+
 pub fn User.befriend(self, other: User) {
   expect @api.put("/me/friends/{other.id}", "").status() == 204
 }
