@@ -5,8 +5,8 @@ None.
 
 ## What must always hold
 1. Every active client is in one circle within the size limits, or is listed as unplaced.
-2. I never share a circle with someone I asked to be kept apart from. Only I can withdraw that,
-   and no other client is told that I asked.
+2. I never share a circle with someone I asked to be kept apart from, even if they come back under the
+   same name. Only I can withdraw that, and no other client is told that I asked.
 3. Nobody reads what I wrote to my circle unless they were in it when I wrote it.
 4. Nobody is put into a circle unless the trainer approves.
 5. A plan makes only a few changes, and never parts circle mates who really answer each other.
@@ -28,6 +28,8 @@ Circles
 Requests to be kept apart
 - The trainer learns of a request, but the other person doesn't. If the two were circle mates, the
   other sees the asker leave, and may guess why.
+- A request that's kept under a deleted account's name counts toward the asker's 50. It ends with the
+  asker's own account, so someone who is invited back has to make their requests again.
 
 Measuring
 - Only posts of the past 30 days count. One is answered once someone other than its author replies,
@@ -82,7 +84,8 @@ Accounts
 - Only the trainer makes a client inactive or active. An inactive client reads no posts,
   but can still manage their own profile and lists. They come back as unplaced.
 - Deleting a client unseats them at once. Their posts, the replies to those and their own replies
-  are erased moments later. A trainer can delete their own account once they have no clients.
+  are erased moments later, but their id gets 404 at once, except to withdraw a request about them.
+  A trainer can delete their own account once they have no clients.
 
 Quotas
 - A trainer has up to 500 clients and 500 open invitations.

@@ -1,6 +1,7 @@
 // Who is asking. A handler gets its practice from one of these checks, and never from the request,
 // so it can't be led to another practice's rows.
 import error
+import server/saved_state { Tx }
 import ./message { Message }
 import ./roster { Roster }
 import ./state { State }
@@ -44,17 +45,20 @@ pub fn active_client(state: State, user: Str) -> AsClient {
   me
 }
 
-// Another practice's client gets 404, as if they didn't exist.
-fn check_is_client_of(state: State, practice: Str, id: Str) {
-  if state.clients.get(id)?.practice != practice { fail error.not_found() }
+// Another practice's client gets 404, as if they didn't exist. So does a deleted one, whose row
+// stays until the rest of theirs have been erased.
+fn check_is_client_of(state: State, tx: Tx, practice: Str, id: Str) {
+  if state.clients.get(id)?.practice != practice or tx.members.get(id) is none {
+    fail error.not_found()
+  }
 }
 
-pub fn AsTrainer.check_is_own_client(self, state: State, id: Str) {
-  check_is_client_of(state, @practice, id)
+pub fn AsTrainer.check_is_own_client(self, state: State, tx: Tx, id: Str) {
+  check_is_client_of(state, tx, @practice, id)
 }
 
-pub fn AsClient.check_is_other_client(self, state: State, id: Str) {
-  check_is_client_of(state, @practice, id)
+pub fn AsClient.check_is_other_client(self, state: State, tx: Tx, id: Str) {
+  check_is_client_of(state, tx, @practice, id)
   error.check(id != @id, "you can't name yourself")
 }
 

@@ -3,7 +3,7 @@ import json { Json }
 import server/http { Request, Response, SignedIn }
 import server/verbs { Verbs }
 import ./access
-import ./people
+import ./people { Named }
 import ./profile { Profile }
 import ./roster { CircleNumber, Roster }
 import ./state { database, State }
@@ -22,6 +22,7 @@ data ClientView {
   profile: Profile,
   mutual_friends: List<Text>,
   apart: List<Text>,
+  apart_former: List<Named>,
 }
 
 ClientView is Json { writes_null = true }
@@ -36,6 +37,7 @@ fn view(state: State, roster: Roster, id: Str) -> ClientView {
     profile: client.profile,
     mutual_friends: state.mutual_friends_of(id),
     apart: roster.avoided_by(id),
+    apart_former: people.apart_former(roster, id),
   }
 }
 
@@ -55,7 +57,7 @@ data Activation is Json { active: Bool }
 fn set_active(caller: SignedIn<Text>, request: Request, id: Str, wanted: Activation) -> Response {
   database.write(request, caller, (state, tx) => {
     me = access.trainer(state, tx.user_id)
-    me.check_is_own_client(state, id)
+    me.check_is_own_client(state, tx, id)
     state.edit_roster(me.practice, roster => {
       if wanted.active { roster.activate(id) } else { roster.deactivate(id) }
     })

@@ -9,7 +9,7 @@ import server/members
 import server/saved_state { Draft }
 import server/verbs { Verbs }
 import ./access
-import ./state { Client, database, Invitation, State }
+import ./state { Client, database, Invitation, logs_in_as, State }
 
 const lifetime = 168h
 const max_clients = 500
@@ -65,7 +65,10 @@ fn join(_: Anyone<NoLimit>, request: Request, form: Joining) -> Response {
 
     state.invitations.remove(hash_of(form.code))
     state.clients.insert(tx.user_id, Client { practice, name: member.name, joined_at: tx.now })
-    state.edit_roster(practice, roster => roster.activate(tx.user_id))
+    state.edit_roster(practice, roster => {
+      roster.admit(tx.user_id, name => logs_in_as(tx, name, tx.user_id))
+    })
+
     member.to_member().to_response(201)
   })
 }

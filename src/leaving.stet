@@ -31,7 +31,7 @@ fn leave(caller: SignedIn<Text>, request: Request, form: Confirmation) -> Respon
   database.write(request, caller, (state, tx) => {
     user = copy tx.user_id
     if state.clients.get(user) is some(client) {
-      state.edit_roster(client.practice, roster => roster.deactivate(user))
+      state.edit_roster(client.practice, roster => roster.retire(user, client.name))
     } else {
       close_practice(edit state, access.trainer(state, user).practice)
     }
@@ -57,9 +57,9 @@ fn close_practice(edit state: State, practice: Str) {
 fn dismiss(caller: SignedIn<Text>, request: Request, id: Str) -> Response {
   database.write(request, caller, (state, tx) => {
     me = access.trainer(state, tx.user_id)
-    me.check_is_own_client(state, id)
-    _ = error.found(tx.members.get(id))  // They may be gone already, with rows still to erase.
-    state.edit_roster(me.practice, roster => roster.deactivate(id))
+    me.check_is_own_client(state, tx, id)
+    name = state.client(id).name
+    state.edit_roster(me.practice, roster => roster.retire(id, name))
     members.remove_account(edit tx, id, members.allowed_by_app(), database)
     tx.allow_when_full()
     http.empty(204)
@@ -80,7 +80,7 @@ fn erase_batch(edit state: State, id: Str) -> Bool {
 
   _ = state.friends.remove_range(:under(id))
   _ = state.friends.remove_range_by(it => it.friend, :exactly(id))
-  state.edit_roster(client.practice, roster => roster.forget(id))
+  state.edit_roster(client.practice, roster => roster.forget(id, client.name))
   state.clients.remove(id)
   false
 }

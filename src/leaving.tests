@@ -34,6 +34,10 @@ test "a client who leaves or is dismissed takes all of their rows along" with sc
     expect becomes_true(1m, () => listed(tess.api.get("/clients"), "clients") == "bo cy di ed")
     expect bo.reads() == "kept" and listed(ed.api.get("/me"), "apart") == "bo"
     expect stored_rows("replies").size == 1 and stored_rows("friends").is_empty()
+
+    // All that the roster keeps of her is Ed's request.
+    expect stored_rows("rosters").sum(row => row.value.count(ann.id)) == 1
+    expect ed.api.delete("/me/apart/{ann.id}").status() == 204
     expect stored_rows("rosters").all(row => not row.value.contains(ann.id))
   })
 }

@@ -89,6 +89,28 @@ test "no client can tell whom another has named, as a friend or to be kept apart
   })
 }
 
+test "someone who comes back can't tell that a request was kept under their name" with scenarios {
+  set_time_limit(5m)
+  two_worlds.run(with_server, worlds => {
+    tess = new_trainer("tess")
+    (ann, bo) = (tess.new_client("ann"), tess.new_client("bo"))
+    cy = tess.new_circle(1, "cy di ed")[0]
+    cy.reply(cy.post("ran"))
+    _ = worlds.secretly(
+      owner: ann.api,
+      outsiders: [bo.api, cy.api],
+      () => ann.api.put("/me/apart/{bo.id}", ""),
+    )
+    tess.dismiss(bo)
+    name_and_unname([cy], bo, "apart")
+
+    // This second secret only makes an outsider of his new account.
+    new_bo = tess.new_client("Bo")
+    _ = worlds.secretly(owner: ann.api, outsiders: [new_bo.api, cy.api], () => ann.api.get("/me"))
+    name_and_unname([new_bo, cy], ann, "apart")
+  })
+}
+
 // That she has gone can't be hidden, but why can. With three, her leaving closes the circle.
 test "circle mates can't tell someone who asked to be kept apart from someone who was unplaced"
     with scenarios {

@@ -34,6 +34,7 @@ pub data MyView {
   profile: Profile,
   friends: List<Named>,
   apart: List<Named>,
+  apart_former: List<Named>,
 }
 
 pub MyView is Json { writes_null = true }
@@ -55,6 +56,7 @@ pub fn view(state: State, user: Str) -> MyView {
     profile: client.profile,
     friends: people.all_named(state, state.friends_of(me.id)),
     apart: people.all_named(state, me.roster.avoided_by(me.id)),
+    apart_former: people.apart_former(me.roster, me.id),
   }
 }
 
@@ -85,7 +87,7 @@ fn list_people(caller: SignedIn<Text>, request: Request) -> PeopleView {
 fn add_friend(caller: SignedIn<Text>, request: Request, id: Str) -> Response {
   database.write(request, caller, (state, tx) => {
     me = access.client(state, tx.user_id)
-    me.check_is_other_client(state, id)
+    me.check_is_other_client(state, tx, id)
     state.friends.put((me.id, id), Friendship {})
     if state.friends.count_under(me.id) > max_friends {
       fail error.conflict("you have named too many friends", code: "too_many_friends")
@@ -98,7 +100,7 @@ fn add_friend(caller: SignedIn<Text>, request: Request, id: Str) -> Response {
 fn remove_friend(caller: SignedIn<Text>, request: Request, id: Str) -> Response {
   database.write(request, caller, (state, tx) => {
     me = access.client(state, tx.user_id)
-    me.check_is_other_client(state, id)
+    me.check_is_other_client(state, tx, id)
     state.friends.remove((me.id, id))
     http.empty(204)
   })
@@ -107,9 +109,10 @@ fn remove_friend(caller: SignedIn<Text>, request: Request, id: Str) -> Response 
 fn keep_apart(caller: SignedIn<Text>, request: Request, id: Str) -> Response {
   database.write(request, caller, (state, tx) => {
     me = access.client(state, tx.user_id)
-    me.check_is_other_client(state, id)
+    me.check_is_other_client(state, tx, id)
     state.edit_roster(me.practice, roster => roster.keep_apart(me.id, id))
-    if state.roster(me.practice).avoided_by(me.id).size > max_kept_apart {
+    after = state.roster(me.practice)
+    if after.avoided_by(me.id).size + after.formerly_avoided_by(me.id).size > max_kept_apart {
       fail error.conflict("you have named too many people", code: "too_many_apart")
     }
 
@@ -120,7 +123,7 @@ fn keep_apart(caller: SignedIn<Text>, request: Request, id: Str) -> Response {
 fn allow_together(caller: SignedIn<Text>, request: Request, id: Str) -> Response {
   database.write(request, caller, (state, tx) => {
     me = access.client(state, tx.user_id)
-    me.check_is_other_client(state, id)
+    if not me.roster.apart_former.has((me.id, id)) { me.check_is_other_client(state, tx, id) }
     state.edit_roster(me.practice, roster => roster.allow_together(me.id, id))
     http.empty(204)
   })

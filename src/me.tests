@@ -52,6 +52,19 @@ test "a client can name fifty people in each list" with scenarios {
   })
 }
 
+test "a request about a deleted account counts toward the fifty" with scenarios {
+  with_server(() => {
+    tess = new_trainer("tess")
+    (ann, bo) = (tess.new_client("ann"), tess.new_client("bo"))
+    others = List.filled_by(50, i => tess.new_client("client{i}"))
+    for other in others { ann.avoid(other) }
+    tess.dismiss(others[0])
+    expect refusal(ann.api.put("/me/apart/{bo.id}", "")) == "409 too_many_apart"
+    expect ann.api.delete("/me/apart/{others[0].id}").status() == 204
+    ann.avoid(bo)
+  })
+}
+
 test "asking to be kept apart takes effect at once, and binds the trainer" with scenarios {
   with_server(() => {
     tess = new_trainer("tess")

@@ -12,6 +12,12 @@ pub fn all_named(state: State, ids: [Text]) -> List<Named> {
   ids.map(id => named(state, id)).sorted_by(person => person.name[..])
 }
 
+// The deleted accounts that a client asked to be kept apart from, in order of name.
+pub fn apart_former(roster: Roster, asker: Str) -> List<Named> {
+  former = roster.formerly_avoided_by(asker).map(((id, name)) => Named { id, name })
+  former.sorted_by(person => person.name[..])
+}
+
 pub type Status = placed | unplaced | inactive
 
 pub fn status(roster: Roster, id: Str) -> Status {

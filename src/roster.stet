@@ -26,6 +26,9 @@ pub type Roster {
   pub readonly seats: Map<Text, Seat> = Map(),    // An active client with no seat is unplaced.
   pub readonly apart: Set<(Text, Text)> = Set(),  // who asked, and about whom
   pub readonly version: Size = 0,                 // It goes up just when the seats change.
+
+  // The requests about accounts that have been deleted, each with the name that the account had.
+  pub readonly apart_former: Map<(Text, Text), Text> = Map(),
 }
   // Only an active client is in a circle.
   claim every client, _ in @seats { @active.has(client) }
@@ -87,6 +90,13 @@ pub fn Roster.avoided_by(self, asker: Str) -> List<Text> {
   @apart.filter_map(pair => if pair.0 == asker { copy pair.1 } else { none })
 }
 
+// The old id and the name of each deleted account that this client asked to be kept apart from.
+pub fn Roster.formerly_avoided_by(self, asker: Str) -> List<(Text, Text)> {
+  @apart_former.filter_map((pair, name) => {
+    if pair.0 == asker { (copy pair.1, copy name) } else { none }
+  })
+}
+
 // Whom this client would be writing to now.
 pub fn Roster.audience_of(self, author: Str) -> Audience? {
   claim (result is none) == (@circle_of(author) is none)
@@ -144,10 +154,78 @@ pub fn Roster.deactivate(edit self, client: Str) {
   @active.swap_remove(client)
 }
 
-// For a client whose account is gone, and so can never come back.
-pub fn Roster.forget(edit self, client: Str) {
+// For a new account. The requests that were kept under its name are now about it.
+pub fn Roster.admit(edit self, client: Str, is_their_name: pure fn(Str) -> Bool) {
+  require not @seats.has(client)
+  claim identical(@seats, old @seats)
+  claim every other: Text {
+    @active.has(other) == ((old @active).has(other) or other == client)
+  }
+
+  claim every pair, name in old @apart_former {
+    if is_their_name(name) {
+      @apart.has((pair.0, client)) and not @apart_former.has(pair)
+    } else {
+      @apart_former.has(pair)
+    }
+  }
+
+  // No other request is made, changed or lost.
+  claim every pair, name in @apart_former { (old @apart_former).get(pair) == name }
+  claim every pair in old @apart { @apart.has(pair) }
+  claim every pair in @apart {
+    (old @apart).has(pair)
+      or (pair.1 == client
+        and any kept, name in old @apart_former { kept.0 == pair.0 and is_their_name(name) })
+  }
+
+  @activate(client)
+  theirs = @apart_former.filter((_, name) => is_their_name(name))
+  @apart.extend(theirs.keys().map(pair => (copy pair.0, copy client)))
+  @apart_former.retain((pair, _) => not theirs.has(pair))
+}
+
+// For an account that's deleted. The requests about it are kept under its name.
+pub fn Roster.retire(edit self, client: Str, name: Str) {
+  claim every other, seat in @seats { (old @seats).get(other) == seat }
+  claim every other: Text {
+    @active.has(other) == ((old @active).has(other) and other != client)
+  }
+
+  claim every pair: (Text, Text) {
+    @apart.has(pair) == ((old @apart).has(pair) and pair.1 != client)
+  }
+
+  claim every pair: (Text, Text) {
+    if (old @apart).has(pair) and pair.1 == client {
+      @apart_former.get(pair) == name
+    } else {
+      @apart_former.get(pair) == (old @apart_former).get(pair)
+    }
+  }
+
   @deactivate(client)
-  @apart.retain(pair => pair.0 != client and pair.1 != client)
+  keep_under_name(edit @apart_former, @apart.filter(pair => pair.1 == client), name)
+  @apart.retain(pair => pair.1 != client)
+}
+
+fn keep_under_name(edit former: Map<(Text, Text), Text>, requests: Set<(Text, Text)>, name: Str) {
+  claim every pair: (Text, Text) {
+    if requests.has(pair) {
+      former.get(pair) == name
+    } else {
+      former.get(pair) == (old former).get(pair)
+    }
+  }
+
+  for pair in requests { former[pair] = name }
+}
+
+// For a deleted account whose rows are being erased. Its own requests end with it.
+pub fn Roster.forget(edit self, client: Str, name: Str) {
+  @retire(client, name)  // An older release may have deleted it.
+  @apart.retain(pair => pair.0 != client)
+  @apart_former.retain((pair, _) => pair.0 != client)
 }
 
 // Takes a client out of their circle, and closes the circle if that leaves it too small.
@@ -186,6 +264,7 @@ pub fn Roster.keep_apart(edit self, asker: Str, other: Str) {
 // Withdraws the asker's request. One that the other person has made still stands.
 pub fn Roster.allow_together(edit self, asker: Str, other: Str) {
   @apart.swap_remove((asker, other))
+  @apart_former.swap_remove((asker, other))
 }
 
 pub fn Roster.set_limits(edit self, limits: Limits) {

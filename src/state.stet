@@ -140,6 +140,10 @@ fn State.practice_of(self, user: Str) -> Text? {
   if @practices.has(user) { user } else { @clients.get(user)?.practice }
 }
 
+// Whether logging in under this name leads to this account. Only the library knows just which
+// spellings count as one name.
+pub fn logs_in_as(tx: Tx, name: Str, id: Str) -> Bool { tx.members.by_name(name)?.id == id }
+
 fn seats_nobody(before: Roster, after: Roster) -> Bool {
   after.seats.all((client, seat) => before.seats.get(client) == seat)
 }
@@ -156,6 +160,7 @@ spec fn State.has_sound_rosters(self) -> Bool {
       and (every pair in roster.apart {
         @is_client_of(practice, pair.0) and @is_client_of(practice, pair.1)
       })
+      and (every pair, _ in roster.apart_former { @is_client_of(practice, pair.0) })
   }
 }
 
@@ -222,15 +227,37 @@ pub State is saved_state.Stored {
     kept_trainer_seats = tx.keeps_rule("only the trainer puts someone into a circle", trainer_seats)
     proved require kept_trainer_seats
 
+    // A request may be kept under the other person's name, and then pass to someone who joins.
+    is_joining = clients.has(user) and not before.clients.has(user)
     requests_stand = rosters.all_changes(before.rosters, (_, was, now) => {
       earlier = was else return true
-      earlier.apart.all(
-        pair => now?.apart.has(pair) == true or pair.0 == user or not clients.has(pair.1)
-      )
+      later = now else return earlier.apart.is_empty() and earlier.apart_former.is_empty()
+      earlier.apart.all(pair => {
+        pair.0 == user or later.apart.has(pair) or later.apart_former.has(pair)
+      })
+        and earlier.apart_former.all((pair, _) => {
+          pair.0 == user
+            or later.apart_former.has(pair)
+            or (is_joining and later.apart.has((pair.0, user)))
+        })
+        and later.apart_former.all((pair, name) => {
+          earlier.apart_former.get(pair) == name or before.clients.get(pair.1)?.name == name
+        })
     })
 
     // This is proved too, below, where it can rest on `has_sound_rosters`.
     tx.guard_rule("only its asker withdraws a request to be kept apart", requests_stand)
+
+    // A request is kept under a name only while no client of that practice has the name.
+    names_are_followed = rosters.all_changes(before.rosters, (_, was, now) => {
+      later = now else return true
+      later.apart_former.all((pair, name) => {
+        (was?.apart_former.has(pair) == true or tx.members.get(pair.1) is none)
+          and not (is_joining and logs_in_as(tx, name, user))
+      })
+    })
+
+    tx.guard_rule("a request to be kept apart follows its name", names_are_followed)
 
     // A roster's own methods keep this. The rule stops one from being replaced by another.
     seats_are_dated = rosters.all_changes(before.rosters, (_, was, now) => {

@@ -1,5 +1,6 @@
 // These tests break each rule in `State.rules` on purpose. The routes never do, so nothing else
 // would notice if a rule were weakened or removed.
+import server/members
 import ./access
 import ./plan { Proposal }
 import ./roster { Audience, Move }
@@ -69,6 +70,54 @@ test "only its asker withdraws a request to be kept apart" {
   user = each("di", "ed", "tess")
   expect is_allowed(user, state => state.edit_roster("tess", it => it.allow_together("di", "ed")))
     == (user == "di")
+}
+
+test "a request about a deleted account is kept under its own name" {
+  name = each("ed", "eddie")
+  expect is_allowed("tess", state => state.edit_roster("tess", it => it.retire("ed", name)))
+    == (name == "ed")
+}
+
+test "a kept request ends only by its asker, or by passing to someone who joins" {
+  var before = sample()
+  before.edit_roster("tess", roster => roster.retire("ed", "ed"))
+  (user, is_passed_on) = (each("di", "bo", "tess", "flo"), each(true, false))
+
+  var after = copy before, tx = saved_state.fake_tx(user, now)
+  if user == "flo" {
+    after.clients.insert(user, Client { practice: "tess", name: "ED", joined_at: now })
+  }
+
+  after.edit_roster("tess", roster => {
+    if is_passed_on { roster.admit("flo", _ => true) } else { roster.allow_together("di", "ed") }
+  })
+
+  saved_state.run_rules(before, after, edit tx)
+  expect (tx.broken_rule is none) == (user == "di" or (user == "flo" and is_passed_on))
+}
+
+test "a request is never kept under the name of a client who is there" {
+  var before = sample(), tx = saved_state.fake_tx("tess", now)
+  id = members.add_account(edit tx, "FLO", members.no_password(), database).id
+  row = Client { practice: "tess", name: "FLO", joined_at: now }
+  var after = copy before
+  if each(true, false) {  // It's set aside though the account is still there.
+    before.clients.insert(id, row)
+    before.edit_roster("tess", roster => roster.keep_apart("di", id))
+    after = copy before
+    after.edit_roster("tess", roster => roster.retire(id, "FLO"))
+  } else {  // She joins, and isn't recognized.
+    before.edit_roster("tess", roster => roster.retire("ed", "flo"))
+    after = copy before
+    after.clients.insert(id, row)
+    after.edit_roster("tess", roster => roster.activate(id))
+    accounts = copy tx.members
+    tx = saved_state.fake_tx(id, now)
+    tx.members = accounts
+  }
+
+  saved_state.run_rules(before, after, edit tx)
+  expect tx.broken_rule?.text() == "a request to be kept apart follows its name"
 }
 
 test "a roster can't be swapped for one that backdates a seat" {
