@@ -1,16 +1,11 @@
-// Runs the largest practice through the built server, on real sockets and files. It starts in an
-// empty folder, with the program's path in PROGRAM and its address in URL.
+// Runs the largest practice through the built server, on real sockets and files.
 import error
 import exec
 import json { Json }
-import settings
 import tasks
 import web
+import ./steps/built { Account, api_for, Created, join, Named, put, start }
 
-data Account is Json { id: Text, token: Text }
-data Created is Json { id: Text }
-data Invitation is Json { code: Text }
-data Named is Json { id: Text }
 data Circle is Json { members: List<Named> }
 data Circles is Json { circles: List<Circle>, unplaced: List<Named> }
 data Post is Json { text: Text, reply_count: Int }
@@ -24,33 +19,6 @@ const circle_size = 12
 const daily_posts = 20
 const longest_message = 2_000
 const callers_at_once = 4
-
-// Starts the server, and waits until it says that it's ready.
-fn start() -> exec.Child {
-  program = settings.program("PROGRAM") else panic("PROGRAM isn't set")
-  options = exec.Start { output: :pipe, error: :discard, overrides: exec.any_environment() }
-  :started(server) = exec.start(program, options) else panic("the server didn't start")
-  if Exec.stream(server, :output)?.next() is none { panic("the server didn't start") }
-  server
-}
-
-fn api_for(account: Account?) -> web.Client {
-  url = settings.url("URL") else panic("URL isn't set")
-  web.Client {
-    site: web.site(url),
-    auth: account.map(it => web.bearer_from_secret(copy it.token, url)),
-  }
-}
-
-fn put(api: web.Client, path: Url, body: Str = "\{}") {
-  _ = api.request(path, web.Request { method: "PUT", body: :json(body) })
-}
-
-fn join(trainer: web.Client, name: Str) -> Account {
-  code = trainer.post_json<Invitation>("/invitations", "\{}").code
-  form = json.object().put("code", code).put("name", name).put("password", "a long password")
-  api_for(none).post_json<Account>("/join", form.finish())
-}
 
 fn fill_practice(trainer: web.Client) -> List<Account> {
   clients = tasks

@@ -1,0 +1,44 @@
+// Steps that the scripts share. A script starts in an empty folder, with the built program's path
+// in PROGRAM and its address in URL.
+import exec
+import json { Json }
+import settings
+import web
+
+pub data Account is Json { id: Text, token: Text }
+pub data Created is Json { id: Text }
+pub data Named is Json { id: Text }
+data Invitation is Json { code: Text }
+
+// Starts the server, and waits until it says that it's ready.
+pub fn start(variables: List<exec.EnvVar> = []) -> exec.Child {
+  program = settings.program("PROGRAM") else panic("PROGRAM isn't set")
+  options = exec.Start {
+    output: :pipe,
+    error: :discard,
+    settings: variables,
+    overrides: exec.any_environment(),
+  }
+
+  :started(server) = exec.start(program, options) else panic("the server didn't start")
+  if Exec.stream(server, :output)?.next() is none { panic("the server didn't start") }
+  server
+}
+
+pub fn api_for(account: Account?) -> web.Client {
+  url = settings.url("URL") else panic("URL isn't set")
+  web.Client {
+    site: web.site(url),
+    auth: account.map(it => web.bearer_from_secret(copy it.token, url)),
+  }
+}
+
+pub fn put(api: web.Client, path: Url, body: Str = "\{}") {
+  _ = api.request(path, web.Request { method: "PUT", body: :json(body) })
+}
+
+pub fn join(trainer: web.Client, name: Str) -> Account {
+  code = trainer.post_json<Invitation>("/invitations", "\{}").code
+  form = json.object().put("code", code).put("name", name).put("password", "a long password")
+  api_for(none).post_json<Account>("/join", form.finish())
+}
