@@ -91,4 +91,5 @@ Quotas
 - A trainer has up to 500 clients and 500 open invitations.
 - A client names up to 50 friends and 50 people to be kept apart from, and in any 24 hours writes up
   to 20 posts and 100 replies, of up to 2,000 characters each.
-- Posts never expire. Once memory is full, they're refused with 507.
+- Posts never expire. Once memory is full, they're refused with 507, but a request to be kept apart
+  within the quota is still accepted, and so is deleting an account.

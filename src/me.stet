@@ -116,6 +116,7 @@ fn keep_apart(caller: SignedIn<Text>, request: Request, id: Str) -> Response {
       fail error.conflict("you have named too many people", code: "too_many_apart")
     }
 
+    tx.allow_when_full()  // Someone's safety can't wait for room, and the quota keeps this small.
     http.empty(204)
   })
 }
