@@ -9,11 +9,12 @@ data Move is Json { client: Text, to: Int }
 data Me is Json { apart: List<Named>, apart_former: List<Named> }
 
 const circle_size = 6
-const circle_count = 9
+const circle_count = 12
 const daily_replies = 100
 const max_kept_apart = 50
+const refusals_when_full = 10  // in a row, since one may only be for memory that's briefly in use
 
-fn start_small() -> exec.Child { start([exec.EnvVar { name: "STET_MEMORY", value: "32M" }]) }
+fn start_small() -> exec.Child { start([exec.EnvVar { name: "STET_MEMORY", value: "64M" }]) }
 
 // Returns false if there's no room for it.
 fn say(client: Account, path: Url) -> Bool {
@@ -25,16 +26,32 @@ fn say(client: Account, path: Url) -> Bool {
   true
 }
 
-fn fill_memory(clients: [Account]) {
-  for client in clients {
-    post = api_for(client).post_json<Created>("/posts", `{"text":"Ran 5k"}`)
-    for _ in 0..daily_replies {
-      if not say(client, "/posts/{post.id}/replies") { return }
+// Clients who reply to their own posts, one after another.
+data Talkers { clients: List<Account>, posts: List<Created>, replies: Int = 0 }
+
+// The server frees a little now and then, so this is called again before each step.
+fn Talkers.fill_memory(edit self) {
+  var refusals = 0
+  while refusals < refusals_when_full {
+    at = @replies / daily_replies
+    if say(@clients[at], "/posts/{@posts[at].id}/replies") {
+      @replies += 1
+      refusals = 0
+    } else {
+      refusals += 1
     }
   }
-
-  panic("the memory should be full by now")
 }
+
+fn new_talkers(trainer: web.Client) -> Talkers {
+  clients = List.filled_by(circle_size * circle_count, i => join(trainer, "talker{i}"))
+  moves = List.filled_by(clients.size, i => Move { client: clients[i].id, to: i / circle_size + 1 })
+  _ = trainer.post_json<json.RawJson>("/moves", json.object().put("moves", moves).finish())
+  posts = clients.map(client => api_for(client).post_json<Created>("/posts", `{"text":"Ran 5k"}`))
+  Talkers { clients, posts }
+}
+
+fn avoid(asker: Account, other: Account) { put(api_for(asker), "/me/apart/{other.id}") }
 
 fn delete(api: web.Client, path: Url) { _ = api.request(path, web.Request { method: "DELETE" }) }
 
@@ -42,30 +59,35 @@ fn main() {
   var server = start_small()
   login = json.object().put("name", "tess").put("password", "a long password").finish()
   trainer = api_for(api_for(none).post_json<Account>("/trainers", login))
-  clients = List.filled_by(circle_size * circle_count, i => join(trainer, "client{i}"))
-  moves = List.filled_by(clients.size, i => Move { client: clients[i].id, to: i / circle_size + 1 })
-  _ = trainer.post_json<json.RawJson>("/moves", json.object().put("moves", moves).finish())
-  (ann, ed) = (clients[0], join(trainer, "ed"))
+  var talkers = new_talkers(trainer)
+  (ann, ed) = (copy talkers.clients[0], join(trainer, "ed"))
+  crowd = List.filled_by(max_kept_apart + 1, i => join(trainer, "{i}".pad_end(64, 'x')))
 
-  fill_memory(clients)
-  if say(ann, "/posts") { panic("Ann's post should be refused") }
+  talkers.fill_memory()
+  while say(ann, "/posts") { talkers.fill_memory() }
+  avoid(ann, ed)
+  avoid(ann, talkers.clients[1])  // who is her circle mate
 
-  // She uses her whole quota. Her circle mates come last, since naming one unseats her.
-  put(api_for(ann), "/me/apart/{ed.id}")
-  for other in clients[1..max_kept_apart].reversed() { put(api_for(ann), "/me/apart/{other.id}") }
-  put(api_for(ed), "/me/apart/{ann.id}")
+  // However many requests there are already, there's room for one more.
+  for asker in crowd {
+    talkers.fill_memory()
+    for other in crowd.filter(it => it.id != asker.id) { avoid(asker, other) }
+  }
 
-  // Her requests can still be kept under a name, and withdrawn.
-  for other in clients[1..=2] { delete(trainer, "/clients/{other.id}") }
-  for other in clients[2..=3] { delete(api_for(ann), "/me/apart/{other.id}") }
+  // However many are about someone, their account can be deleted, and its name kept.
+  for leaver in crowd[1..] {
+    talkers.fill_memory()
+    delete(trainer, "/clients/{leaver.id}")
+  }
+
+  talkers.fill_memory()
+  delete(api_for(crowd[0]), "/me/apart/{crowd[1].id}")
 
   _ = exec.stop(server, :kill, 0s)
   server = start_small()
-  me = api_for(ann).get_json<Me>("/me")
-  if not me.apart.any(other => other.id == ed.id)
-      or me.apart.size != max_kept_apart - 3
-      or me.apart_former != [Named { id: clients[1].id }] {
-    panic("Ann's requests should outlast a restart")
+  if not api_for(ann).get_json<Me>("/me").apart.has(Named { id: ed.id })
+      or api_for(crowd[0]).get_json<Me>("/me").apart_former.size != max_kept_apart - 1 {
+    panic("the requests should outlast a restart")
   }
 
   if exec.stop(server, :term, 10s) is not :exited(0) { panic("the server didn't stop cleanly") }
