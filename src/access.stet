@@ -48,6 +48,8 @@ pub fn active_client(state: State, user: Str) -> AsClient {
 // Another practice's client gets 404, as if they didn't exist. So does a deleted one, whose row
 // stays until the rest of theirs have been erased.
 fn check_is_client_of(state: State, tx: Tx, practice: Str, id: Str) {
+  claim if succeeds { state.clients.row(id)?.practice == practice }
+
   if state.clients.get(id)?.practice != practice or tx.members.get(id) is none {
     fail error.not_found()
   }

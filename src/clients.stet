@@ -29,6 +29,7 @@ ClientView is Json { writes_null = true }
 
 fn view(state: State, roster: Roster, id: Str) -> ClientView {
   client = state.client(id)
+  avoided = people.avoided_by(state, client.practice, id)
   ClientView {
     id,
     name: client.name,
@@ -36,8 +37,8 @@ fn view(state: State, roster: Roster, id: Str) -> ClientView {
     circle: roster.circle_of(id),
     profile: client.profile,
     mutual_friends: state.mutual_friends_of(id),
-    apart: roster.avoided_by(id),
-    apart_former: people.apart_former(roster, id),
+    apart: avoided.present,
+    apart_former: avoided.former,
   }
 }
 
@@ -58,10 +59,7 @@ fn set_active(caller: SignedIn<Text>, request: Request, id: Str, wanted: Activat
   database.write(request, caller, (state, tx) => {
     me = access.trainer(state, tx.user_id)
     me.check_is_own_client(state, tx, id)
-    state.edit_roster(me.practice, roster => {
-      if wanted.active { roster.activate(id) } else { roster.deactivate(id) }
-    })
-
+    state.set_active(id, wanted.active)
     http.json_of(200, view(state, state.roster(me.practice), id))
   })
 }

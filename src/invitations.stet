@@ -9,7 +9,7 @@ import server/members
 import server/saved_state { Draft }
 import server/verbs { Verbs }
 import ./access
-import ./state { Client, database, Invitation, logs_in_as, State }
+import ./state { Client, database, Invitation, State }
 
 const lifetime = 168h
 const max_clients = 500
@@ -64,11 +64,8 @@ fn join(_: Anyone<NoLimit>, request: Request, form: Joining) -> Response {
     }
 
     state.invitations.remove(hash_of(form.code))
-    state.clients.insert(tx.user_id, Client { practice, name: member.name, joined_at: tx.now })
-    state.edit_roster(practice, roster => {
-      roster.admit(tx.user_id, name => logs_in_as(tx, name, tx.user_id))
-    })
-
+    client = Client { practice, name: member.name, joined_at: tx.now }
+    state.add_client(tx.user_id, client, state.namesakes_of(tx, practice, tx.user_id))
     member.to_member().to_response(201)
   })
 }

@@ -30,8 +30,8 @@ fn leave(caller: SignedIn<Text>, request: Request, form: Confirmation) -> Respon
   members.confirm_password(request, caller, form.password, database)
   database.write(request, caller, (state, tx) => {
     user = copy tx.user_id
-    if state.clients.get(user) is some(client) {
-      state.edit_roster(client.practice, roster => roster.retire(user, client.name))
+    if state.clients.has(user) {
+      state.retire_client(user)
     } else {
       close_practice(edit state, access.trainer(state, user).practice)
     }
@@ -58,8 +58,7 @@ fn dismiss(caller: SignedIn<Text>, request: Request, id: Str) -> Response {
   database.write(request, caller, (state, tx) => {
     me = access.trainer(state, tx.user_id)
     me.check_is_own_client(state, tx, id)
-    name = state.client(id).name
-    state.edit_roster(me.practice, roster => roster.retire(id, name))
+    state.retire_client(id)
     members.remove_account(edit tx, id, members.allowed_by_app(), database)
     tx.allow_when_full()
     http.empty(204)
@@ -69,7 +68,7 @@ fn dismiss(caller: SignedIn<Text>, request: Request, id: Str) -> Response {
 // Erases some of a removed client's rows, and returns whether more may be left. Their own row goes
 // last, because the others refer to it for their name.
 fn erase_batch(edit state: State, id: Str) -> Bool {
-  client = state.clients.get(id) else return false
+  if not state.clients.has(id) { return false }
 
   // Replies go before posts, so that none is ever left without its post.
   if state.replies.remove_range_by(it => it.author, :under(id), rows_per_batch).size > 0
@@ -80,7 +79,6 @@ fn erase_batch(edit state: State, id: Str) -> Bool {
 
   _ = state.friends.remove_range(:under(id))
   _ = state.friends.remove_range_by(it => it.friend, :exactly(id))
-  state.edit_roster(client.practice, roster => roster.forget(id, client.name))
-  state.clients.remove(id)
+  state.remove_client(id)
   false
 }

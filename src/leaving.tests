@@ -35,9 +35,16 @@ test "a client who leaves or is dismissed takes all of their rows along" with sc
     expect bo.reads() == "kept" and listed(ed.api.get("/me"), "apart") == "bo"
     expect stored_rows("replies").size == 1 and stored_rows("friends").is_empty()
 
-    // All that the roster keeps of her is Ed's request.
+    // All that's kept of her is Ed's request and her name, and both go when he withdraws or leaves.
     expect stored_rows("rosters").sum(row => row.value.count(ann.id)) == 1
-    expect ed.api.delete("/me/apart/{ann.id}").status() == 204
+    expect stored_rows("former_clients").size == 1
+    if each(true, false) {
+      expect ed.api.delete("/me/apart/{ann.id}").status() == 204
+    } else {
+      ed.leave("ed")
+    }
+
+    expect becomes_true(1m, () => stored_rows("former_clients").is_empty())
     expect stored_rows("rosters").all(row => not row.value.contains(ann.id))
   })
 }
@@ -50,6 +57,7 @@ test "a trainer can leave once they have no clients, and their codes stop workin
     expect refusal(try_leaving(tess, "tess password")) == "409 has_clients"
     expect tess.api.delete("/clients/{ann.id}").status() == 204
     expect becomes_true(1m, () => tess.api.get("/clients").int_at("clients.size") == 0)
+    expect stored_rows("former_clients").is_empty()
     expect try_leaving(tess, "tess password").status() == 204
     expect try_joining(code, "bo").status() == 403
     expect anonymous().post("/login", credentials("tess")).status() == 401

@@ -52,8 +52,10 @@ pub fn Matches.new(facts: Facts) -> Matches {
     edit_pair(edit pairs, facts.roster, one, other, pair => { pair.are_friends = true })
   }
 
-  for (one, other) in facts.roster.apart {
-    edit_pair(edit pairs, facts.roster, one, other, pair => { pair.are_apart = true })
+  for asker, others in facts.roster.apart {
+    for other in others {
+      edit_pair(edit pairs, facts.roster, asker, other, pair => { pair.are_apart = true })
+    }
   }
 
   for (one, other), count in facts.activity.answers {

@@ -43,6 +43,7 @@ pub fn view(state: State, user: Str) -> MyView {
   me = access.client(state, user)
   client = state.client(me.id)
   practice = state.practices.get(me.practice) else panic("a practice outlasts its clients")
+  avoided = people.avoided_by(state, me.practice, me.id)
   MyView {
     id: me.id,
     name: client.name,
@@ -55,8 +56,8 @@ pub fn view(state: State, user: Str) -> MyView {
     }),
     profile: client.profile,
     friends: people.all_named(state, state.friends_of(me.id)),
-    apart: people.all_named(state, me.roster.avoided_by(me.id)),
-    apart_former: people.apart_former(me.roster, me.id),
+    apart: people.all_named(state, avoided.present),
+    apart_former: avoided.former,
   }
 }
 
@@ -111,12 +112,11 @@ fn keep_apart(caller: SignedIn<Text>, request: Request, id: Str) -> Response {
     me = access.client(state, tx.user_id)
     me.check_is_other_client(state, tx, id)
     state.edit_roster(me.practice, roster => roster.keep_apart(me.id, id))
-    after = state.roster(me.practice)
-    if after.avoided_by(me.id).size + after.formerly_avoided_by(me.id).size > max_kept_apart {
+    if state.roster(me.practice).avoided_by(me.id).size > max_kept_apart {
       fail error.conflict("you have named too many people", code: "too_many_apart")
     }
 
-    tx.allow_when_full()  // Someone's safety can't wait for room, and the quota keeps this small.
+    tx.allow_when_full()  // Someone's safety can't wait for room.
     http.empty(204)
   })
 }
@@ -124,8 +124,8 @@ fn keep_apart(caller: SignedIn<Text>, request: Request, id: Str) -> Response {
 fn allow_together(caller: SignedIn<Text>, request: Request, id: Str) -> Response {
   database.write(request, caller, (state, tx) => {
     me = access.client(state, tx.user_id)
-    if not me.roster.apart_former.has((me.id, id)) { me.check_is_other_client(state, tx, id) }
-    state.edit_roster(me.practice, roster => roster.allow_together(me.id, id))
+    if not me.roster.avoids(me.id, id) { me.check_is_other_client(state, tx, id) }
+    state.withdraw_request(me.practice, me.id, id)
     http.empty(204)
   })
 }

@@ -12,10 +12,20 @@ pub fn all_named(state: State, ids: [Text]) -> List<Named> {
   ids.map(id => named(state, id)).sorted_by(person => person.name[..])
 }
 
-// The deleted accounts that a client asked to be kept apart from, in order of name.
-pub fn apart_former(roster: Roster, asker: Str) -> List<Named> {
-  former = roster.formerly_avoided_by(asker).map(((id, name)) => Named { id, name })
-  former.sorted_by(person => person.name[..])
+// Whom a client has asked to be kept apart from.
+pub data Avoided {
+  present: List<Text>,
+  former: List<Named>,  // the deleted accounts, in order of name
+}
+
+pub fn avoided_by(state: State, practice: Str, asker: Str) -> Avoided {
+  ids = state.roster(practice).avoided_by(asker)
+  former =
+    ids.filter_map(id => Named { id, name: try state.former_clients.get((practice, id))?.name })
+  Avoided {
+    present: ids.filter(id => not state.former_clients.has((practice, id))),
+    former: former.sorted_by(person => person.name[..]),
+  }
 }
 
 pub type Status = placed | unplaced | inactive

@@ -82,7 +82,6 @@ pub fn carry_out(changes: [Change], before: Roster, activity: Activity, now: Mom
     are_carried_out(changes, before, after)
       and identical(after.active, before.active)
       and identical(after.apart, before.apart)
-      and identical(after.apart_former, before.apart_former)
       and after.limits == before.limits
   }
 

@@ -259,6 +259,8 @@ fn world_after(smallest: Few, spread: Few, events: [Event]) -> Facts {
   facts
 }
 
+fn has_no_requests(roster: Roster) -> Bool { roster.apart.all((_, others) => others.is_empty()) }
+
 // This replays the plan on a plain Map, and uses nothing of the planner's own check.
 test "no plan does harm" (smallest: Few, spread: Few, events: List<Event>) {
   facts = world_after(smallest, spread, events)
@@ -278,8 +280,10 @@ test "no plan does harm" (smallest: Few, spread: Few, events: List<Event>) {
     expect before.limits.min <= circles.count((_, it) => it == circle) <= before.limits.max
   }
 
-  for (one, other) in before.apart {
-    expect not circles.has(one) or circles.get(one) != circles.get(other)
+  for one, others in before.apart {
+    for other in others {
+      expect not circles.has(one) or circles.get(one) != circles.get(other)
+    }
   }
 
   for (one, other), _ in facts.activity.answers {
@@ -289,7 +293,7 @@ test "no plan does harm" (smallest: Few, spread: Few, events: List<Event>) {
   }
 
   // With nobody to keep apart, there's no excuse for leaving out enough people for a circle.
-  if before.apart.is_empty() { expect before.active.size - circles.size < before.limits.min }
+  if has_no_requests(before) { expect before.active.size - circles.size < before.limits.min }
 }
 
 // The notes' rule, in a form that uses nothing of activity.stet.
@@ -340,7 +344,7 @@ fn expect_good_cause(facts: Facts) {
 
         // With nobody to keep apart, it's only for want of a free seat.
         free_seats = before.circles().size * before.limits.max - before.seats.size
-        if before.apart.is_empty() { expect before.unplaced().size > free_seats }
+        if has_no_requests(before) { expect before.unplaced().size > free_seats }
       } else {
         is_ignored = facts.activity.tallies.get(move.client)?.unanswered == 2
         expect is_ignored or is_quiet(facts, from)

@@ -23,12 +23,13 @@ pub type Refusal = not_active | circle_size | kept_apart
 pub type Roster {
   pub readonly limits: Limits = Limits { min: 3, max: 6 },
   pub readonly active: Set<Text> = Set(),
-  pub readonly seats: Map<Text, Seat> = Map(),    // An active client with no seat is unplaced.
-  pub readonly apart: Set<(Text, Text)> = Set(),  // who asked, and about whom
-  pub readonly version: Size = 0,                 // It goes up just when the seats change.
+  pub readonly seats: Map<Text, Seat> = Map(),  // An active client with no seat is unplaced.
+  pub readonly version: Size = 0,               // It goes up just when the seats change.
 
-  // The requests about accounts that have been deleted, each with the name that the account had.
-  pub readonly apart_former: Map<(Text, Text), Text> = Map(),
+  // By asker: whom they're to be kept apart from, which may be a deleted account. When memory is
+  // full, the store only takes a change that adds about 2 KB or less. So a client has their entry
+  // from the start, and a request enlarges nothing but their own short list.
+  pub readonly apart: Map<Text, List<Text>> = Map(),
 }
   // Only an active client is in a circle.
   claim every client, _ in @seats { @active.has(client) }
@@ -39,9 +40,9 @@ pub type Roster {
   }
 
   // People who asked to be kept apart never share a circle.
-  claim every pair in @apart {
-    if @seats.get(pair.0) is some(one) and @seats.get(pair.1) is some(other) {
-      one.circle != other.circle
+  claim every asker, others in @apart {
+    every other in others {
+      if @seats.get(asker) is some(seat) { @seats.get(other)?.circle != seat.circle }
     }
   }
 
@@ -55,7 +56,55 @@ pub type Roster {
       == every client: Text { @seats.get(client) == (old @seats).get(client) }
   }
 
-pub Roster is store.Row
+pub Roster is store.Row {
+  version = 2
+
+  fn upgrade(take old: RosterV1) -> Roster {
+    RosterV1 { limits, active, seats, apart, version } = take old
+    Roster { limits, active, seats, version, apart: by_asker(active, apart) }
+  }
+}
+
+// A roster as it used to be saved, with a pair for each request to be kept apart.
+type RosterV1 {
+  limits: Limits = Limits { min: 3, max: 6 },
+  active: Set<Text> = Set(),
+  seats: Map<Text, Seat> = Map(),
+  apart: Set<(Text, Text)> = Set(),
+  version: Size = 0,
+}
+  claim every client, _ in @seats { @active.has(client) }
+
+  claim every _, seat in @seats {
+    @limits.min <= @seats.values().count(other => other.circle == seat.circle) <= @limits.max
+  }
+
+  claim every pair in @apart {
+    if @seats.get(pair.0) is some(one) and @seats.get(pair.1) is some(other) {
+      one.circle != other.circle
+    }
+  }
+
+  claim every _, seat in @seats { seat.since_version <= @version }
+
+pub RosterV1 is store.Row
+
+fn by_asker(active: Set<Text>, requests: Set<(Text, Text)>) -> Map<Text, List<Text>> {
+  claim every pair: (Text, Text) {
+    requests.has(pair) == (result.get(pair.0)?.has(pair.1) == true)
+  }
+
+  var apart = Map.of(active.keys(), client => (client, List<Text>()))
+  for request in requests {
+    invariant every pair: (Text, Text) {
+      (requests.has(pair) and not _rest.has(pair)) == (apart.get(pair.0)?.has(pair.1) == true)
+    }
+
+    apart.get_or_insert(request.0, []).push(request.1)
+  }
+
+  apart
+}
 
 pub fn Roster.new() -> Roster { Roster {} }
 
@@ -84,17 +133,16 @@ pub fn Roster.circles(self) -> List<CircleNumber> {
 }
 
 // The people that this client has asked to be kept apart from.
-pub fn Roster.avoided_by(self, asker: Str) -> List<Text> {
-  claim result == @apart.keys().filter(pair => pair.0 == asker).map(pair => pair.1)
+pub fn Roster.avoided_by(self, asker: Str) -> List<Text> { @apart.get(asker) else [] }
 
-  @apart.filter_map(pair => if pair.0 == asker { copy pair.1 } else { none })
+pub fn Roster.avoids(self, asker: Str, other: Str) -> Bool {
+  @apart.get(asker) is some(others) and others.has(other)
 }
 
-// The old id and the name of each deleted account that this client asked to be kept apart from.
-pub fn Roster.formerly_avoided_by(self, asker: Str) -> List<(Text, Text)> {
-  @apart_former.filter_map((pair, name) => {
-    if pair.0 == asker { (copy pair.1, copy name) } else { none }
-  })
+pub fn Roster.is_avoided(self, client: Str) -> Bool {
+  claim result == any _, others in @apart { others.has(client) }
+
+  @apart.any((_, others) => others.has(client))
 }
 
 // Whom this client would be writing to now.
@@ -140,8 +188,45 @@ pub proof fn changes_add_up(first: Roster, second: Roster, third: Roster) {
 // A client who wasn't active starts as unplaced.
 pub fn Roster.activate(edit self, client: Str) {
   claim @active.has(client) and identical(@seats, old @seats)
+  claim every other: Text {
+    @active.has(other) == ((old @active).has(other) or other == client)
+  }
+
+  claim every asker, others in old @apart { identical(@apart.get(asker), some(others)) }
+  claim every asker, others in @apart {
+    ((old @apart).has(asker) or asker == client)
+      and every other in others { (old self).avoids(asker, other) }
+  }
 
   @active.add(client)
+  if not @apart.has(client) { @apart[client] = [] }
+}
+
+// For a new account. The requests about the deleted accounts that had its name are now about it.
+pub fn Roster.admit(edit self, client: Str, namesakes: [Text]) {
+  require not @seats.has(client)
+  claim identical(@seats, old @seats)
+  claim every other: Text {
+    @active.has(other) == ((old @active).has(other) or other == client)
+  }
+
+  claim every asker, others in old @apart {
+    every other in others {
+      @avoids(asker, if namesakes.has(other) { client } else { other })
+    }
+  }
+
+  claim every asker, others in @apart {
+    ((old @apart).has(asker) or asker == client) and every other in others {
+      other == client or ((old self).avoids(asker, other) and not namesakes.has(other))
+    }
+  }
+
+  @apart = Map.of(@apart.keys(), asker => {
+    (asker, @avoided_by(asker).map(it => if namesakes.has(it) { copy client } else { copy it }))
+  })
+
+  @activate(client)
 }
 
 // Their requests to be kept apart stay, in case they come back.
@@ -150,82 +235,25 @@ pub fn Roster.deactivate(edit self, client: Str) {
     @active.has(other) == ((old @active).has(other) and other != client)
   }
 
+  claim identical(@apart, old @apart)
+
   @unseat(client)
   @active.swap_remove(client)
 }
 
-// For a new account. The requests that were kept under its name are now about it.
-pub fn Roster.admit(edit self, client: Str, is_their_name: pure fn(Str) -> Bool) {
-  require not @seats.has(client)
-  claim identical(@seats, old @seats)
-  claim every other: Text {
-    @active.has(other) == ((old @active).has(other) or other == client)
-  }
-
-  claim every pair, name in old @apart_former {
-    if is_their_name(name) {
-      @apart.has((pair.0, client)) and not @apart_former.has(pair)
+// For a deleted account. Its own requests end with it, but those about it stay.
+pub fn Roster.forget(edit self, client: Str) {
+  claim every other in @active { (old @active).has(other) and other != client }
+  claim every asker: Text {
+    if asker == client {
+      not @apart.has(asker)
     } else {
-      @apart_former.has(pair)
-    }
-  }
-
-  // No other request is made, changed or lost.
-  claim every pair, name in @apart_former { (old @apart_former).get(pair) == name }
-  claim every pair in old @apart { @apart.has(pair) }
-  claim every pair in @apart {
-    (old @apart).has(pair)
-      or (pair.1 == client
-        and any kept, name in old @apart_former { kept.0 == pair.0 and is_their_name(name) })
-  }
-
-  @activate(client)
-  theirs = @apart_former.filter((_, name) => is_their_name(name))
-  @apart.extend(theirs.keys().map(pair => (copy pair.0, copy client)))
-  @apart_former.retain((pair, _) => not theirs.has(pair))
-}
-
-// For an account that's deleted. The requests about it are kept under its name.
-pub fn Roster.retire(edit self, client: Str, name: Str) {
-  claim every other, seat in @seats { (old @seats).get(other) == seat }
-  claim every other: Text {
-    @active.has(other) == ((old @active).has(other) and other != client)
-  }
-
-  claim every pair: (Text, Text) {
-    @apart.has(pair) == ((old @apart).has(pair) and pair.1 != client)
-  }
-
-  claim every pair: (Text, Text) {
-    if (old @apart).has(pair) and pair.1 == client {
-      @apart_former.get(pair) == name
-    } else {
-      @apart_former.get(pair) == (old @apart_former).get(pair)
+      @apart.get(asker) == (old @apart).get(asker)
     }
   }
 
   @deactivate(client)
-  keep_under_name(edit @apart_former, @apart.filter(pair => pair.1 == client), name)
-  @apart.retain(pair => pair.1 != client)
-}
-
-fn keep_under_name(edit former: Map<(Text, Text), Text>, requests: Set<(Text, Text)>, name: Str) {
-  claim every pair: (Text, Text) {
-    if requests.has(pair) {
-      former.get(pair) == name
-    } else {
-      former.get(pair) == (old former).get(pair)
-    }
-  }
-
-  for pair in requests { former[pair] = name }
-}
-
-// For a deleted account whose rows are being erased. Its own requests end with it.
-pub fn Roster.forget(edit self, client: Str, name: Str) {
-  @retire(client, name)  // An older release may have deleted it.
-  @apart.retain(pair => pair.0 != client)
-  @apart_former.retain((pair, _) => pair.0 != client)
+  @apart.swap_remove(client)
 }
 
 // Takes a client out of their circle, and closes the circle if that leaves it too small.
@@ -245,9 +273,17 @@ fn Roster.unseat(edit self, client: Str) {
 // If the two share a circle, it's the asker who leaves, so that nobody can push another person out.
 pub fn Roster.keep_apart(edit self, asker: Str, other: Str) {
   require asker != other
-  claim @apart.has((asker, other))
-  claim @apart.keys() == (old @apart).keys()
-    or @apart.keys() == (old @apart).keys() + [(asker, other)]
+  claim @avoids(asker, other)
+  claim @avoided_by(asker) == (old self).avoided_by(asker)
+    or @avoided_by(asker) == (old self).avoided_by(asker) + [other]
+  claim every client: Text {
+    client == asker or @apart.get(client) == (old @apart).get(client)
+  }
+
+  claim if (old self).circle_of(asker) is none
+      or (old self).circle_of(asker) != (old self).circle_of(other) {
+    identical(@seats, old @seats) and @version == old @version
+  }
 
   // Nobody else loses their seat, unless the asker's leaving makes the circle too small.
   claim every client, seat in old @seats {
@@ -258,13 +294,16 @@ pub fn Roster.keep_apart(edit self, asker: Str, other: Str) {
   }
 
   if @circle_of(asker) == @circle_of(other) { @unseat(asker) }
-  @apart.put((asker, other))
+  if not @avoids(asker, other) { @apart[asker] = @avoided_by(asker) + [other] }
 }
 
 // Withdraws the asker's request. One that the other person has made still stands.
 pub fn Roster.allow_together(edit self, asker: Str, other: Str) {
-  @apart.swap_remove((asker, other))
-  @apart_former.swap_remove((asker, other))
+  claim every client, others in @apart {
+    (old @apart).has(client) and every it in others { (old self).avoids(client, it) }
+  }
+
+  if edit @apart.get(asker) is some(others) { others.retain(it => it != other) }
 }
 
 pub fn Roster.set_limits(edit self, limits: Limits) {
@@ -300,8 +339,10 @@ pub spec fn Roster.allows(self, moves: [Move]) -> Bool {
         @limits.min <= @active.keys().count(it => @destination(moves, it) == circle) <= @limits.max
       }
     })
-    and (every pair in @apart {
-      if @destination(moves, pair.0) is some(circle) { @destination(moves, pair.1) != circle }
+    and (every asker, others in @apart {
+      every other in others {
+        if @destination(moves, asker) is some(circle) { @destination(moves, other) != circle }
+      }
     })
 }
 
@@ -351,7 +392,10 @@ pub fn Roster.regroup(edit self, moves: [Move], now: Moment) {
   }
 
   if not are_within(seats, @limits) { fail Refusal.circle_size }
-  if @apart.any(pair => share_a_circle(seats, pair.0, pair.1)) { fail Refusal.kept_apart }
+  if @apart.any((asker, others) => others.any(other => share_a_circle(seats, asker, other))) {
+    fail Refusal.kept_apart
+  }
+
   if seats == @seats { return }
   @seats = seats
   @version += 1

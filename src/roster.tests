@@ -72,3 +72,13 @@ test "new limits have to suit the circles that exist" {
   roster.set_limits(Limits { min: 3, max: 4 })
   expect roster.regroup(moves_to(1, "x"), now) fails :circle_size
 }
+
+test "a roster that an earlier release saved keeps its seats and its requests" {
+  roster = sample()
+  apart = Set.of([("x", "a"), ("inactive", "y"), ("x", "b")].map(it => (copy it.0, copy it.1)))
+  saved = RosterV1 { active: roster.active, seats: roster.seats, apart, version: roster.version }
+  upgraded = Roster.upgrade(saved)
+  expect upgraded.outline() == roster.outline() and upgraded.version == roster.version
+  expect upgraded.avoided_by("x") == ["a", "b"] and upgraded.avoided_by("inactive") == ["y"]
+  expect upgraded.apart.get("a") == some([])
+}

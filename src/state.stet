@@ -14,6 +14,9 @@ pub data Invitation { practice: Text, expires_at: Moment }
 pub data Client { practice: Text, name: Text, joined_at: Moment, profile: Profile = Profile {} }
 pub data Friendship {}
 
+// A deleted account that someone has asked to be kept apart from.
+pub data FormerClient { name: Text }
+
 pub data ClientIndexes { practice: store.Index<Text> }
 
 pub ClientIndexes is store.Indexes<Text, Client> {
@@ -84,6 +87,9 @@ pub type State {
 
   pub clients: store.Table<Text, Client, store.InMemory, ClientIndexes> = store.Table(),
 
+  // By practice and old id.
+  pub former_clients: store.Table<(Text, Text), FormerClient> = store.Table(),
+
   // By the client who named the friend, and then the friend.
   pub friends: store.Table<(Text, Text), Friendship, store.InMemory, FriendIndexes> = store.Table(),
 
@@ -135,14 +141,89 @@ pub fn State.mutual_friends_of(self, id: Str) -> List<Text> {
   @friends_of(id).filter(friend => @friends.has((friend, id)))
 }
 
+// The old ids of the practice's former clients whose name would now log in to this account. Only
+// the library knows just which spellings count as one name.
+pub fn State.namesakes_of(self, tx: Tx, practice: Str, id: Str) -> List<Text> {
+  claim every other in result { @former_clients.row((practice, other)) is not none }
+
+  @former_clients.all().under(practice).to_list().filter_map(((key, former)) => {
+    if tx.members.by_name(former.name)?.id == id { copy key.1 } else { none }
+  })
+}
+
+// The requests about their namesakes pass to the new client.
+pub fn State.add_client(edit self, id: Str, client: Client, namesakes: [Text]) {
+  claim if (old self).has_sound_rosters() { @has_sound_rosters() }
+  claim @clients.row(id) is not none and (old @clients).row(id) is none
+  claim @rosters.differs_only_at(old @rosters, client.practice)
+  claim (old @rosters).row(client.practice) is some(earlier)
+    and @rosters.row(client.practice) is some(later)
+    and every asker, others in earlier.apart {
+      every other in others {
+        later.avoids(asker, if namesakes.has(other) { id } else { other })
+      }
+    }
+
+  @clients.insert(id, client)
+  @edit_roster(client.practice, roster => roster.admit(id, namesakes))
+  @drop_unneeded_names(client.practice, namesakes)
+}
+
+pub fn State.set_active(edit self, id: Str, is_active: Bool) {
+  claim if (old self).has_sound_rosters() { @has_sound_rosters() }
+
+  @edit_roster(@client(id).practice, roster => {
+    if is_active { roster.activate(id) } else { roster.deactivate(id) }
+  })
+}
+
+// For the change that deletes a client's account, and so frees their name.
+pub fn State.retire_client(edit self, id: Str) {
+  @set_active(id, false)
+  @keep_name_if_needed(id)
+}
+
+// For a deleted client whose other rows have been erased.
+pub fn State.remove_client(edit self, id: Str) {
+  claim if (old self).has_sound_rosters() { @has_sound_rosters() }
+
+  practice = @client(id).practice
+  avoided = @roster(practice).avoided_by(id)
+  @edit_roster(practice, roster => roster.forget(id))
+  @keep_name_if_needed(id)  // An older release may have deleted the account.
+  @clients.remove(id)
+  @drop_unneeded_names(practice, avoided)
+}
+
+pub fn State.withdraw_request(edit self, practice: Str, asker: Str, other: Str) {
+  claim if (old self).has_sound_rosters() { @has_sound_rosters() }
+
+  @edit_roster(practice, roster => roster.allow_together(asker, other))
+  @drop_unneeded_names(practice, [other])
+}
+
+// A deleted account's name is kept just while there's a request about it.
+fn State.keep_name_if_needed(edit self, id: Str) {
+  Client { practice, name, .. } = @client(id)
+  if @roster(practice).is_avoided(id) { @former_clients.put((practice, id), FormerClient { name }) }
+}
+
+fn State.drop_unneeded_names(edit self, practice: Str, ids: [Text]) {
+  claim if (old self).has_sound_rosters() { @has_sound_rosters() }
+
+  for id in ids {
+    invariant if (old self).has_sound_rosters() { @has_sound_rosters() }
+
+    if @former_clients.has((practice, id)) and not @roster(practice).is_avoided(id) {
+      @former_clients.remove((practice, id))
+    }
+  }
+}
+
 // The practice that someone runs or is a client of.
 fn State.practice_of(self, user: Str) -> Text? {
   if @practices.has(user) { user } else { @clients.get(user)?.practice }
 }
-
-// Whether logging in under this name leads to this account. Only the library knows just which
-// spellings count as one name.
-pub fn logs_in_as(tx: Tx, name: Str, id: Str) -> Bool { tx.members.by_name(name)?.id == id }
 
 fn seats_nobody(before: Roster, after: Roster) -> Bool {
   after.seats.all((client, seat) => before.seats.get(client) == seat)
@@ -153,14 +234,16 @@ spec fn State.is_client_of(self, practice: Text, id: Text) -> Bool {
 }
 
 // Whether each roster names only its own practice's clients. So once they've all been erased, it
-// has no request to be kept apart left, and can go too.
-spec fn State.has_sound_rosters(self) -> Bool {
+// has no request to be kept apart left, and can go too. A request may be about a former client too,
+// so long as their name is kept.
+pub spec fn State.has_sound_rosters(self) -> Bool {
   every practice, roster in @rosters.contents() {
     (every id in roster.active { @is_client_of(practice, id) })
-      and (every pair in roster.apart {
-        @is_client_of(practice, pair.0) and @is_client_of(practice, pair.1)
+      and (every asker, others in roster.apart {
+        @is_client_of(practice, asker) and every other in others {
+          @is_client_of(practice, other) or @former_clients.row((practice, other)) is not none
+        }
       })
-      and (every pair, _ in roster.apart_former { @is_client_of(practice, pair.0) })
   }
 }
 
@@ -189,8 +272,19 @@ pub State is saved_state.Stored {
 
   fn rules(before: State, after: State, edit tx: Tx) {
     // A new table won't compile until it's listed here.
-    State { practices, rosters, invitations, clients, friends, posts, replies, plans, plan_dates } =
-      after
+    State {
+      practices,
+      rosters,
+      invitations,
+      clients,
+      former_clients,
+      friends,
+      posts,
+      replies,
+      plans,
+      plan_dates,
+    } = after
+
     user = tx.user_id
     home = before.practice_of(user) else after.practice_of(user)
 
@@ -200,6 +294,7 @@ pub State is saved_state.Stored {
       and invitations.all_new_values(before.invitations, row => row.practice, id => id == user)
       and clients.all_old_rows(before.clients, row => row.practice == home)
       and clients.all_new_values(before.clients, row => row.practice, id => id == home)
+      and former_clients.all_changes(before.former_clients, ((id, _), _, _) => id == home)
       and friends.all_changes(before.friends, ((one, other), _, _) => {
         before.practice_of(one) == home and before.practice_of(other) == home
       })
@@ -227,35 +322,29 @@ pub State is saved_state.Stored {
     kept_trainer_seats = tx.keeps_rule("only the trainer puts someone into a circle", trainer_seats)
     proved require kept_trainer_seats
 
-    // A request may be kept under the other person's name, and then pass to someone who joins.
+    // A request about a former client may pass to someone who joins.
     is_joining = clients.has(user) and not before.clients.has(user)
-    requests_stand = rosters.all_changes(before.rosters, (_, was, now) => {
+    requests_stand = rosters.all_changes(before.rosters, (practice, was, now) => {
       earlier = was else return true
-      later = now else return earlier.apart.is_empty() and earlier.apart_former.is_empty()
-      earlier.apart.all(pair => {
-        pair.0 == user or later.apart.has(pair) or later.apart_former.has(pair)
+      earlier.apart.all((asker, others) => {
+        later = now else return others.is_empty()
+        asker == user or later.apart.get(asker) == others or others.all(other => {
+          later.avoids(asker, other)
+            or (is_joining
+              and before.former_clients.has((practice, other))
+              and later.avoids(asker, user))
+        })
       })
-        and earlier.apart_former.all((pair, _) => {
-          pair.0 == user
-            or later.apart_former.has(pair)
-            or (is_joining and later.apart.has((pair.0, user)))
-        })
-        and later.apart_former.all((pair, name) => {
-          earlier.apart_former.get(pair) == name or before.clients.get(pair.1)?.name == name
-        })
     })
 
     // This is proved too, below, where it can rest on `has_sound_rosters`.
     tx.guard_rule("only its asker withdraws a request to be kept apart", requests_stand)
 
-    // A request is kept under a name only while no client of that practice has the name.
-    names_are_followed = rosters.all_changes(before.rosters, (_, was, now) => {
-      later = now else return true
-      later.apart_former.all((pair, name) => {
-        (was?.apart_former.has(pair) == true or tx.members.get(pair.1) is none)
-          and not (is_joining and logs_in_as(tx, name, user))
-      })
-    })
+    // The name that's kept is a deleted client's own, and it's kept until someone joins under it.
+    names_are_followed = former_clients.all_changes(before.former_clients, ((_, id), _, now) => {
+      former = now else return true
+      before.clients.get(id)?.name == former.name and tx.members.get(id) is none
+    }) and (not is_joining or after.namesakes_of(tx, after.client(user).practice, user).is_empty())
 
     tx.guard_rule("a request to be kept apart follows its name", names_are_followed)
 

@@ -72,52 +72,31 @@ test "only its asker withdraws a request to be kept apart" {
     == (user == "di")
 }
 
-test "a request about a deleted account is kept under its own name" {
-  name = each("ed", "eddie")
-  expect is_allowed("tess", state => state.edit_roster("tess", it => it.retire("ed", name)))
-    == (name == "ed")
-}
-
-test "a kept request ends only by its asker, or by passing to someone who joins" {
-  var before = sample()
-  before.edit_roster("tess", roster => roster.retire("ed", "ed"))
-  (user, is_passed_on) = (each("di", "bo", "tess", "flo"), each(true, false))
-
-  var after = copy before, tx = saved_state.fake_tx(user, now)
-  if user == "flo" {
-    after.clients.insert(user, Client { practice: "tess", name: "ED", joined_at: now })
+// Someone joins under Ed's name, and takes on the requests about the namesakes.
+fn is_allowed_to_join(was_ed_deleted: Bool, namesakes: [Text]) -> Bool {
+  var before = sample(), signing_up = saved_state.fake_tx("", now)
+  if was_ed_deleted {
+    before.former_clients.insert(("tess", "ed"), FormerClient { name: "ed" })
   }
 
-  after.edit_roster("tess", roster => {
-    if is_passed_on { roster.admit("flo", _ => true) } else { roster.allow_together("di", "ed") }
-  })
+  id = members.add_account(edit signing_up, "ED", members.no_password(), database).id
 
+  var after = copy before, tx = saved_state.fake_tx(id, now)
+  tx.members = signing_up.members
+  after.add_client(id, Client { practice: "tess", name: "ED", joined_at: now }, namesakes)
   saved_state.run_rules(before, after, edit tx)
-  expect (tx.broken_rule is none) == (user == "di" or (user == "flo" and is_passed_on))
+  tx.broken_rule is none
 }
 
-test "a request is never kept under the name of a client who is there" {
-  var before = sample(), tx = saved_state.fake_tx("tess", now)
-  id = members.add_account(edit tx, "FLO", members.no_password(), database).id
-  row = Client { practice: "tess", name: "FLO", joined_at: now }
-  var after = copy before
-  if each(true, false) {  // It's set aside though the account is still there.
-    before.clients.insert(id, row)
-    before.edit_roster("tess", roster => roster.keep_apart("di", id))
-    after = copy before
-    after.edit_roster("tess", roster => roster.retire(id, "FLO"))
-  } else {  // She joins, and isn't recognized.
-    before.edit_roster("tess", roster => roster.retire("ed", "flo"))
-    after = copy before
-    after.clients.insert(id, row)
-    after.edit_roster("tess", roster => roster.activate(id))
-    accounts = copy tx.members
-    tx = saved_state.fake_tx(id, now)
-    tx.members = accounts
-  }
+test "a request passes to someone who joins just when it's about a former client of that name" {
+  expect is_allowed_to_join(true, ["ed"]) and is_allowed_to_join(false, [])
+  expect not is_allowed_to_join(true, []) and not is_allowed_to_join(false, ["ed"])
+}
 
-  saved_state.run_rules(before, after, edit tx)
-  expect tx.broken_rule?.text() == "a request to be kept apart follows its name"
+test "a deleted client's own name is kept, by their own practice" {
+  (user, name) = (each("tess", "tom"), each("ed", "eddie"))
+  expect is_allowed(user, state => state.former_clients.put(("tess", "ed"), FormerClient { name }))
+    == (user == "tess" and name == "ed")
 }
 
 test "a roster can't be swapped for one that backdates a seat" {
