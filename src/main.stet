@@ -51,7 +51,8 @@ pub fn main() {
 
   // Check the settings first, since opening the data may upgrade it, and that can't be undone.
   http_config.validate(host)
-  with saved_state.Store = database.open() {
+  sign_up = accounts.read_sign_up()
+  with saved_state.Store = database.open(), settings.Given = settings.give(sign_up) {
     cores.each(config.core_count(port), _ => {
       http.serve(
         host,

@@ -14,7 +14,12 @@ const daily_replies = 100
 const max_kept_apart = 50
 const refusals_when_full = 10  // in a row, since one may only be for memory that's briefly in use
 
-fn start_small() -> exec.Child { start([exec.EnvVar { name: "STET_MEMORY", value: "64M" }]) }
+fn start_small() -> exec.Child {
+  start([
+    exec.EnvVar { name: "STET_MEMORY", value: "64M" },
+    exec.EnvVar { name: "TRAINER_KEY", value: "open-sesame-please" },
+  ])
+}
 
 // Returns false if there's no room for it.
 fn say(client: Account, path: Url) -> Bool {
@@ -57,8 +62,9 @@ fn delete(api: web.Client, path: Url) { _ = api.request(path, web.Request { meth
 
 fn main() {
   var server = start_small()
-  login = json.object().put("name", "tess").put("password", "a long password").finish()
-  trainer = api_for(api_for(none).post_json<Account>("/trainers", login))
+  login = json.object().put("name", "tess").put("password", "a long password")
+  form = login.put("key", "open-sesame-please").finish()
+  trainer = api_for(api_for(none).post_json<Account>("/trainers", form))
   var talkers = new_talkers(trainer)
   (ann, ed) = (copy talkers.clients[0], join(trainer, "ed"))
   crowd = List.filled_by(max_kept_apart + 1, i => join(trainer, "{i}".pad_end(64, 'x')))
