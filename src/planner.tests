@@ -93,6 +93,27 @@ test "someone who can join only one circle gets its last seat" {
   expect outcome(facts) == "abcdey fghijx /"
 }
 
+test "a plan seats four rather than three" {
+  var facts = world("", "abcde")
+  befriend(edit facts, "c", "d")
+  keep_apart(edit facts, "b", "de")
+  expect outcome(facts) == "acde / b"
+}
+
+test "a plan parts two friends to seat everyone, but no bond" {
+  var facts = world("", "abcdef", Limits { min: 3, max: 4 })
+  bond(edit facts, "a", "b")
+  bond(edit facts, "c", "d")
+  befriend(edit facts, "a", "c")
+  expect ["abe cdf /", "abf cde /"].has(outcome(facts))
+}
+
+test "a plan forms two circles of four rather than one of six" {
+  var facts = world("", "abcdefgh", Limits { min: 4, max: 6 })
+  for (one, other) in [("b", "g"), ("b", "h"), ("f", "g")] { bond(edit facts, one, other) }
+  expect outcome(facts) == "acde bfgh /"
+}
+
 fn kinds(facts: Facts) -> Text { propose(facts).map(change => change.kind.name).join(" ") }
 
 test "lively circles and new ones are left alone" {
