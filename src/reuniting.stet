@@ -1,5 +1,9 @@
-// Rearranges a draft's newcomers, so that more of them are with someone they have a tie to: a bond,
-// or a mutual friendship. Nobody else moves, and nobody loses their seat.
+// Rearranges a draft's newcomers, so that more of them have seats, and then so that more are with
+// someone they have a tie to: a bond, or a mutual friendship. Nobody else moves.
+//
+// If no newcomer is to be kept apart from anyone, all who fit end up with seats. Someone is left
+// over only when every circle is full. Then all those left over start a new one, and the other
+// circles spare whatever newcomers they can, which falls short only if there are too few in all.
 import ./draft { Circle, CircleIndex, Draft, mood_points, new_circle }
 import ./matching { Pair, Person }
 import ./roster { CircleNumber }
@@ -70,7 +74,9 @@ fn best_anywhere(draft: Draft, circles: [Circle], party: [Person]) -> List<Circl
 // The best way to seat a party in one of the hosts, or none if it's no better than what there is.
 fn best_among(draft: Draft, circles: [Circle], party: [Person], hosts: [Circle]) -> List<Circle>? {
   if draft.matches.clash(party, party) { return none }
-  seatings = hosts.filter_map(host => seat_together(draft, circles, party, host.number))
+  seated = Set.of(circles.flat_map(circle => circle.members))
+  left_over = draft.newcomers().filter(person => not seated.has(person) and not party.has(person))
+  seatings = hosts.filter_map(host => seat_together(draft, circles, party, left_over, host.number))
   best = try seatings.max_by(it => (merit(draft, it), comfort(draft, it)))
   if merit(draft, best) > merit(draft, circles) { best } else { none }
 }
@@ -83,11 +89,12 @@ fn comfort(draft: Draft, circles: [Circle]) -> Int {
 }
 
 // Puts a party in the host circle, and moves other newcomers until every circle follows the rules
-// again. Returns none if it finds no way to.
+// again. That may cost someone their seat. Returns none if it finds no room for the party.
 fn seat_together(
   draft: Draft,
   circles: [Circle],
   party: [Person],
+  left_over: [Person],
   number: CircleNumber,
 ) -> List<Circle>? {
   var after = copy circles, displaced = List<Person>()
@@ -103,11 +110,13 @@ fn seat_together(
   }
 
   // A circle that's too small is one that the draft has formed, so it can be given up.
+  var waiting = copy left_over
   for at in 0..after.size {
     while not draft.can_stand(after[at].members) {
-      if readiest_to_join(draft, after, at, party, displaced) is some(joiner) {
+      if readiest_to_join(draft, after, at, party, displaced + waiting) is some(joiner) {
         unseat(edit after, [joiner])
         displaced.retain(it => it != joiner)
+        waiting.retain(it => it != joiner)
         after[at].members.push(joiner)
       } else {
         displaced.extend(after[at].members)
@@ -118,7 +127,7 @@ fn seat_together(
 
   after.retain(circle => not circle.members.is_empty())
   for person in displaced {
-    to = try draft.best_circle(after, [person])
+    to = draft.best_circle(after, [person]) else continue
     after[to].members.push(person)
   }
 
@@ -144,17 +153,17 @@ fn readiest_to_leave(
   })
 }
 
-// Who would best make up a circle's numbers: someone who is displaced, or else a newcomer whose own
+// Who would best make up a circle's numbers: someone who has no seat, or else a newcomer whose own
 // circle can spare them.
 fn readiest_to_join(
   draft: Draft,
   circles: [Circle],
   short: CircleIndex,
   party: [Person],
-  displaced: [Person],
+  unseated: [Person],
 ) -> Person? {
   members = circles[short].members
-  can_join = displaced.filter(it => not draft.matches.clash([it], members))
+  can_join = unseated.filter(it => not draft.matches.clash([it], members))
   if can_join.max_by(it => draft.matches.fit(it, members)) is some(best) { return best }
 
   var spare = List<(Ties, Int, Person)>()
