@@ -55,8 +55,9 @@ Plans
 - It never moves anyone into a quiet circle from one that isn't quiet.
 - In choosing a circle, a bond counts for most, then a mutual friend, then shared times, a lively
   circle and earlier replies, and then shared goals.
-- It tries to seat the unplaced with their bonds, and then with their mutual friends, but a seat for
-  one more person comes before either.
+- It seats at least as many of the unplaced as any arrangement that moves nobody else, whenever there
+  are at most ten of them, or no request to be kept apart involves any of them. Keeping them with
+  their bonds comes next, and then with their mutual friends.
 - A plan is approved whole. It's stale once anyone's seat has changed, or if it would now break a
   rule or part a bond.
 - The trainer's own moves obey the size limits and requests to be kept apart, but may part a bond.

@@ -2,13 +2,30 @@
 import ./draft { Circle, Draft, Party }
 import ./matching { Person }
 import ./reuniting
+import ./seating
 
 pub fn place_unplaced(edit draft: Draft) {
   // Seating one party after another can leave people apart who could be together.
   var trial = copy draft
   seat_in_turn(edit trial)
-  adopt(edit draft, reuniting.reunite(trial))
-  var waiting = split_up(draft.newcomers().filter(person => draft.circle_of(person) is none))
+  found = reuniting.reunite(trial)
+  best = seating.better_than(draft, found) else return place_as(edit draft, found)
+
+  // Those whom the best seating leaves over may be harder to borrow for.
+  var fallback = copy draft
+  place_as(edit fallback, found)
+  place_as(edit draft, best)
+  if left_over(fallback).size < left_over(draft).size { draft = fallback }
+}
+
+fn left_over(draft: Draft) -> List<Person> {
+  draft.newcomers().filter(person => draft.circle_of(person) is none)
+}
+
+// Seats the newcomers as these circles have them, and then borrows people to seat the rest.
+fn place_as(edit draft: Draft, circles: [Circle]) {
+  adopt(edit draft, circles)
+  var waiting = split_up(left_over(draft))
 
   // Borrowing frees seats too, which may suit those who are still left.
   while draft.may_regroup() and form_circle(edit draft, edit waiting, may_borrow: true) {

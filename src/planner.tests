@@ -114,6 +114,17 @@ test "a plan forms two circles of four rather than one of six" {
   expect outcome(facts) == "acde bfgh /"
 }
 
+// Seating four would leave "b" alone, and only one person can be borrowed.
+test "the best seating gives way to one that seats more by borrowing" {
+  var facts = world("WXYZ", "abcde", Limits { min: 3, max: 4 })
+  enliven(edit facts, "WXYZ")
+  befriend(edit facts, "c", "d")
+  keep_apart(edit facts, "b", "de")
+  expect roster_after(facts).unplaced().is_empty()
+  facts.now = Moment.epoch()
+  expect outcome(facts) == "WXYZ acde / b"
+}
+
 fn kinds(facts: Facts) -> Text { propose(facts).map(change => change.kind.name).join(" ") }
 
 test "lively circles and new ones are left alone" {

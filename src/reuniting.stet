@@ -9,7 +9,7 @@ import ./matching { Pair, Person }
 import ./roster { CircleNumber }
 
 // A bond counts for more than any number of friendships.
-data Ties is Ordered { bonds: Int = 0, friendships: Int = 0 }
+pub data Ties is Ordered { bonds: Int = 0, friendships: Int = 0 }
 
 fn Ties.add(edit self, pair: Pair) {
   @bonds += Int(pair.are_bonded)
@@ -32,7 +32,7 @@ pub fn reunite(draft: Draft) -> List<Circle> {
 }
 
 // How many people have a seat, and then how many ties are kept.
-fn merit(draft: Draft, circles: [Circle]) -> (Int, Ties) {
+pub fn merit(draft: Draft, circles: [Circle]) -> (Int, Ties) {
   var ties = Ties {}
   for circle in circles {
     for at, one in circle.members {
@@ -97,7 +97,7 @@ fn seat_together(
   left_over: [Person],
   number: CircleNumber,
 ) -> List<Circle>? {
-  var after = copy circles, displaced = List<Person>()
+  var after = copy circles, unseated = List<Person>()
   host = after.find_where(circle => circle.number == number) else panic("the host is a circle")
   unseat(edit after, party)
   after[host].members.extend(party)
@@ -106,27 +106,26 @@ fn seat_together(
       or draft.matches.clash(party, after[host].members) {
     leaver = try readiest_to_leave(draft, after, host, party)
     unseat(edit after, [leaver])
-    displaced.push(leaver)
+    unseated.push(leaver)
   }
 
   // A circle that's too small is one that the draft has formed, so it can be given up.
-  var waiting = copy left_over
+  unseated.extend(left_over)
   for at in 0..after.size {
     while not draft.can_stand(after[at].members) {
-      if readiest_to_join(draft, after, at, party, displaced + waiting) is some(joiner) {
+      if readiest_to_join(draft, after, at, party, unseated) is some(joiner) {
         unseat(edit after, [joiner])
-        displaced.retain(it => it != joiner)
-        waiting.retain(it => it != joiner)
+        unseated.retain(it => it != joiner)
         after[at].members.push(joiner)
       } else {
-        displaced.extend(after[at].members)
+        unseated.extend(after[at].members)
         after[at].members.clear()
       }
     }
   }
 
   after.retain(circle => not circle.members.is_empty())
-  for person in displaced {
+  for person in unseated.filter(it => not left_over.has(it)) {
     to = draft.best_circle(after, [person]) else continue
     after[to].members.push(person)
   }
@@ -197,7 +196,7 @@ fn is_alone(draft: Draft, circles: [Circle], person: Person) -> Bool {
 }
 
 // The ties between a party and the others in a group.
-fn ties_to(draft: Draft, party: [Person], group: [Person]) -> Ties {
+pub fn ties_to(draft: Draft, party: [Person], group: [Person]) -> Ties {
   var ties = Ties {}
   for other in group {
     if party.has(other) { continue }
