@@ -112,13 +112,13 @@ fn Activity.add_author(edit self, state: State, roster: Roster, author: Text, no
   @tallies[author] = tally
 }
 
-fn posts_since(state: State, author: Text, since: Moment) -> Map<(Text, Text), Message> {
+pub fn posts_since(state: State, author: Text, since: Moment) -> Map<(Text, Text), Message> {
   claim every key, post in state.posts.contents() {
     if post.author == author and post.at > since { result.has(key) }
   }
 
-  claim every key, _ in result {
-    state.posts.row(key) is some(post) and post.author == author and post.at > since
+  claim every key, post in result {
+    state.posts.row(key) == post and post.author == author and post.at > since
   }
 
   state.posts.all_by(it => it.author).under(author).after((author, since)).to_map()

@@ -4,15 +4,18 @@ import time
 import server/http { Request, SignedIn }
 import server/verbs { Verbs }
 import ./access { AsClient }
+import ./activity
 import ./people { Named }
 import ./posts { PostView }
 import ./roster { Roster }
 import ./state { database, PostReply, State }
 
+const time_to_wait = 168h  // An older post is no longer waiting.
+
 pub fn add_routes(edit router: http.Router<Text>) { router.read("GET /feed", show) }
 
 // An entry doesn't say how long its member has waited, since that may tell of another circle.
-pub data Entry { member: Named, posts: List<PostView> }
+pub data Entry { member: Named, waiting: Bool, posts: List<PostView> }
 pub data FeedView is Json { date: time.Date, entries: List<Entry> }
 
 fn show(caller: SignedIn<Text>, request: Request) -> FeedView {
@@ -21,7 +24,7 @@ fn show(caller: SignedIn<Text>, request: Request) -> FeedView {
 }
 
 pub fn view(state: State, user: Str, now: Moment) -> FeedView {
-  // It has the reader's circle mates and nobody else, and the longest wait comes first.
+  // It has the reader's circle mates and nobody else.
   claim if succeeds {
     state.clients.row(user) is some(client)
       and state.rosters.row(client.practice) is some(roster)
@@ -33,21 +36,130 @@ pub fn view(state: State, user: Str, now: Moment) -> FeedView {
       }
   }
 
+  // Those with a waiting post come first, and in each group the longest wait does.
   claim if succeeds {
     every i in 1..result.entries.size {
-      waiting_since(state, result.entries[i - 1].member.id)
-        <= waiting_since(state, result.entries[i].member.id)
+      if result.entries[i - 1].waiting == result.entries[i].waiting {
+        waiting_since(state, result.entries[i - 1].member.id)
+          <= waiting_since(state, result.entries[i].member.id)
+      } else {
+        result.entries[i - 1].waiting
+      }
     }
   }
 
+  claim if succeeds {
+    every entry in result.entries { is_truthful(state, user, entry, now) }
+  }
+
   me = access.active_client(state, user)
-  waits = mates_of(me.roster, me.id).map(id => Wait { id, since: waiting_since(state, id) })
-  entries = longest_first(waits).map(wait => Entry {
-    member: people.named(state, wait.id),
-    posts: latest_posts(state, me, wait.id, now),
+  waits = mates_of(me.roster, me.id).map(id => {
+    Wait { entry: entry_for(state, me, id, now), since: waiting_since(state, id) }
   })
 
-  FeedView { date: time.date(now), entries }
+  FeedView { date: time.date(now), entries: in_order(waits).map(wait => wait.entry) }
+}
+
+// Whether a client may read what's stored under this key.
+spec fn is_readable(state: State, reader: Text, key: (Text, Text)) -> Bool {
+  state.posts.row(key) is some(post)
+    and state.clients.row(reader)?.practice == post.practice
+    and state.rosters.row(post.practice) is some(roster)
+    and roster.may_read(reader, post.audience)
+}
+
+// Whether it's the author's post, is under seven days old, the reader may reply to it, and nobody
+// else has.
+spec fn is_waiting(
+  state: State,
+  reader: Text,
+  author: Text,
+  key: (Text, Text),
+  now: Moment,
+) -> Bool {
+  is_readable(state, reader, key)
+    and state.posts.row(key) is some(post)
+    and post.author == author
+    and post.at > now - 168h
+    and state.rosters.row(post.practice)?.may_read(author, post.audience) == true
+    and not has_answer(state, key)
+}
+
+spec fn has_answer(state: State, post: (Text, Text)) -> Bool {
+  any key, reply in state.replies.contents() {
+    (key.0, key.1) == post and reply.message.author != reply.to
+  }
+}
+
+// Whether an entry is marked just if its member has a waiting post, then shows one, and shows only
+// posts that the reader may read.
+spec fn is_truthful(state: State, reader: Text, entry: Entry, now: Moment) -> Bool {
+  (entry.waiting == any key, _ in state.posts.contents() {
+    is_waiting(state, reader, entry.member.id, key, now)
+  })
+    and (not entry.waiting or any key, _ in state.posts.contents() {
+      is_waiting(state, reader, entry.member.id, key, now) and entry.posts.any(it => it.id == key.1)
+    })
+    and every shown in entry.posts {
+      any key, _ in state.posts.contents() { key.1 == shown.id and is_readable(state, reader, key) }
+    }
+}
+
+spec fn is_current(state: State, reader: AsClient) -> Bool {
+  state.clients.row(reader.id)?.practice == reader.practice
+    and identical(state.rosters.row(reader.practice), some(reader.roster))
+}
+
+fn entry_for(state: State, reader: AsClient, author: Str, now: Moment) -> Entry {
+  proved require is_current(state, reader)
+  claim result.member.id == author and is_truthful(state, reader.id, result, now)
+
+  var shown = latest_posts(state, reader, author, now)
+  waiting = waiting_posts(state, reader, author, now)
+
+  // Ids are in the order of writing, even if the clock has been set back.
+  if not shown.any(post => waiting.any(key => key.1 == post.id)) and waiting.max() is some(key) {
+    post = state.posts.get(key) else panic("a waiting post is stored")
+    shown.push(posts.view(state, reader, key.1, post) else panic("a waiting post can be read"))
+  }
+
+  Entry { member: people.named(state, author), waiting: not waiting.is_empty(), posts: shown }
+}
+
+fn waiting_posts(state: State, reader: AsClient, author: Str, now: Moment) -> List<(Text, Text)> {
+  proved require is_current(state, reader)
+  claim every key: (Text, Text) {
+    result.has(key) == is_waiting(state, reader.id, author, key, now)
+  }
+
+  var waiting = List<(Text, Text)>()
+  recent = activity.posts_since(state, author, now - time_to_wait)
+  for key, post in recent {
+    invariant every it in waiting { is_waiting(state, reader.id, author, it, now) }
+    invariant every it, _ in recent {
+      if is_waiting(state, reader.id, author, it, now) { _rest.has(it) or waiting.has(it) }
+    }
+
+    if post.is_for(reader) and post.reaches_author(reader.roster) and not is_answered(state, key) {
+      waiting.push(key)
+    }
+  }
+
+  waiting
+}
+
+fn is_answered(state: State, post: (Text, Text)) -> Bool {
+  claim result == has_answer(state, post)
+
+  for row in state.replies.all().under(post) {
+    invariant every key, reply in state.replies.contents() {
+      if (key.0, key.1) == post and reply.is_answer() { _rest.rows_left().has(key) }
+    }
+
+    if row.value().is_answer() { return true }
+  }
+
+  false
 }
 
 fn mates_of(roster: Roster, client: Str) -> List<Text> {
@@ -62,13 +174,19 @@ fn mates_of(roster: Roster, client: Str) -> List<Text> {
   roster.members(circle).filter(other => other != client)
 }
 
-data Wait { id: Text, since: Moment }
+data Wait { entry: Entry, since: Moment }
 
-fn longest_first(waits: [Wait]) -> List<Wait> {
+fn in_order(waits: [Wait]) -> List<Wait> {
   claim is_permutation(result, waits)
-  claim every i in 1..result.size { result[i - 1].since <= result[i].since }
+  claim every i in 1..result.size {
+    if result[i - 1].entry.waiting == result[i].entry.waiting {
+      result[i - 1].since <= result[i].since
+    } else {
+      result[i - 1].entry.waiting
+    }
+  }
 
-  waits.sorted_by(wait => wait.since)
+  waits.sorted_by(wait => (not wait.entry.waiting, wait.since))
 }
 
 spec fn answers(reply: PostReply, client: Str) -> Bool {
@@ -81,8 +199,8 @@ fn waiting_since(state: State, client: Str) -> Moment {
     if answers(reply, client) { reply.message.at <= result }
   }
 
-  spec is_answered = any _, reply in state.replies.contents() { answers(reply, client) }
-  claim if is_answered {
+  spec has_reply = any _, reply in state.replies.contents() { answers(reply, client) }
+  claim if has_reply {
     any _, reply in state.replies.contents() {
       answers(reply, client) and reply.message.at == result
     }
@@ -98,6 +216,11 @@ fn waiting_since(state: State, client: Str) -> Moment {
 // there's still something to answer. A post that predates either one's seat ends the walk, since
 // all that were written before it do too.
 fn latest_posts(state: State, reader: AsClient, author: Str, now: Moment) -> List<PostView> {
+  proved require is_current(state, reader)
+  claim every it in result {
+    any key, _ in state.posts.contents() { key.1 == it.id and is_readable(state, reader.id, key) }
+  }
+
   var shown = List<PostView>()
   for row in state.posts.all_with_key(it => it.written_by, author).reversed() {
     post = row.value()

@@ -5,6 +5,49 @@ fn order_for(client: User) -> Text { listed(client.api.get("/feed"), "entries", 
 
 fn first_entry(client: User) -> Text { listed(client.api.get("/feed"), "entries.0.posts", "text") }
 
+// Each member, with a star if they're waiting, and their posts, as in "cy*(new old) bo()".
+fn feed_for(client: User) -> Text {
+  feed = client.api.get("/feed")
+  entries = List.filled_by(feed.int_at("entries.size"), i => {
+    mark = if feed.json_at("entries.{i}.waiting") == "true" { "*" } else { "" }
+    if mark == "" { expect feed.json_at("entries.{i}.waiting") == "false" }
+    "{feed.text_at("entries.{i}.member.name")}{mark}({listed(feed, "entries.{i}.posts", "text")})"
+  })
+
+  entries.join(" ")
+}
+
+test "a mate with a waiting post comes first, until someone else replies" with scenarios {
+  with_server(() => {
+    [a, _, c, d] = new_trainer("tess").new_circle(1, "a b c d") else panic("four")
+    post = c.post("ran")
+    c.reply(post)
+    expect feed_for(a) == "c*(ran) b() d()"
+    d.reply(post)
+    expect feed_for(a) == "b() d() c(ran)"
+  })
+}
+
+test "an earlier post waits for seven days, and only for those who may read it" with scenarios {
+  with_server(() => {
+    tess = new_trainer("tess")
+    [a, _, c, d] = tess.new_circle(1, "a b c d") else panic("four")
+    e = tess.new_client("e")
+    _ = c.post("mon")
+    move_clock(day)
+    tess.move([e], 1)
+    move_clock(day)
+    d.reply(c.post("wed"))
+    move_clock(day * 2)
+    expect feed_for(a) == "c*(wed mon) b() d() e()"
+    expect feed_for(e) == "a() b() d() c(wed)"
+    move_clock(day * 3 - 1s)
+    expect feed_for(a) == "c*(wed mon) b() d() e()"
+    move_clock(1s)
+    expect feed_for(a) == "b() d() e() c(wed)"
+  })
+}
+
 test "the feed starts with whoever has gone longest without a reply" with scenarios {
   with_server(() => {
     [ann, bo, cy, di] = new_trainer("tess").new_circle(1, "ann bo cy di") else panic("four")
@@ -14,7 +57,7 @@ test "the feed starts with whoever has gone longest without a reply" with scenar
       ann.reply(post)
     }
 
-    expect order_for(ann) == "di cy bo" and order_for(bo) == "ann di cy"
+    expect order_for(ann) == "di cy bo" and order_for(bo) == "di ann cy"
 
     move_clock(1h)
     di.reply(by_di, "anyone?")
@@ -109,6 +152,79 @@ test "whatever the clock does, an entry has the latest posts that can be answere
       answerable.insert(0, ("{at}", hour))
       recent = answerable.find_where(((_, posted)) => hour - posted >= 24) else answerable.size
       expect first_entry(bo) == answerable[..recent].map(it => it.0).join(" ")
+    }
+  })
+}
+
+type Who = Int where 0 <= it < 4
+type Back = Int where 0 <= it < 3
+type Jump = Int where -4 <= it <= 8
+type Event = posts(Who) | replies(Who, Back) | rejoins(Who) | passes(Jump)
+type Events = List<Event> where it.size <= 12
+
+data Post { id: Text, text: Text, author: Int, hour: Int, readers: Set<Int>, is_answered: Bool }
+
+// The clock may go either way. A wait is from an hour, and from a step within that hour.
+data Model {
+  hour: Int = 0,
+  posts: List<Post> = [],  // newest first
+  waits: List<(Int, Int)> = [(0, -4), (0, -3), (0, -2), (0, -1)],
+}
+
+fn Model.feed_for(self, reader: Int) -> Text {
+  entries = [0, 1, 2, 3].filter(mate => mate != reader).map(mate => {
+    open =
+      @posts.filter(it => it.author == mate and it.readers.has(reader) and it.readers.has(mate))
+    waiting = open.filter(it => @hour - it.hour < 7 * 24 and not it.is_answered)
+    latest = open.find_where(it => it != open[0] and @hour - it.hour >= 24) else open.size
+    var shown = copy open[..latest]
+    if not shown.any(it => waiting.has(it)) { shown.extend(waiting.first_items(1)) }
+    mark = if waiting.is_empty() { "" } else { "*" }
+    (waiting.is_empty(), @waits[mate], "c{mate}{mark}({shown.map(it => it.text).join(" ")})")
+  })
+
+  entries.sorted().map(entry => entry.2).join(" ")
+}
+
+test "every feed agrees with a plain model of waiting posts" (events: Events) with scenarios {
+  set_time_limit(2m)
+  with_server(() => {
+    tess = new_trainer("tess")
+    users = tess.new_circle(1, "c0 c1 c2 c3")
+    var model = Model {}
+    for step, event in [Event.posts(0), :posts(0), :passes(2), :posts(0), :posts(1)] + events {
+      move_clock(1s)
+      match event {
+        :posts(author) => {
+          (text, readers) = ("{step}", Set.of([0, 1, 2, 3]))
+          id = users[author].post(text)
+          model.posts.insert(0, Post {
+            id,
+            text,
+            author,
+            hour: model.hour,
+            readers,
+            is_answered: false,
+          })
+        }
+        :replies(who, back) => {
+          edit post = model.posts[back]
+          if users[who].try_replying(post.id).status() == 201 and who != post.author {
+            post.is_answered = true
+            model.waits[post.author] = (model.hour, step)
+          }
+        }
+        :rejoins(who) => {
+          for to in [none, some(1)] { tess.move([users[who]], to) }
+          for edit post in model.posts { post.readers.swap_remove(who) }
+        }
+        :passes(jump) => {
+          move_clock(12h * jump)
+          model.hour += 12 * jump
+        }
+      }
+
+      for who, user in users { expect feed_for(user) == model.feed_for(who) }
     }
   })
 }

@@ -25,11 +25,11 @@ pub fn Message.text_for(self, reader: AsClient) -> Text? {
   claim (result is not none)
     == (reader.practice == @practice and reader.roster.may_read(reader.id, @audience))
 
-  if reader.practice != @practice or not reader.roster.may_read(reader.id, @audience) {
-    return none
-  }
+  if @is_for(reader) { @text } else { none }
+}
 
-  @text
+pub fn Message.is_for(self, reader: AsClient) -> Bool {
+  reader.practice == @practice and reader.roster.may_read(reader.id, @audience)
 }
 
 // Whether its author is still there to read a reply.

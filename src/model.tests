@@ -18,7 +18,7 @@ type Action =
 
 type Actions = List<Action> where it.size <= 14
 
-data Post { id: Text, text: Text, author: Int, readers: Set<Int> }
+data Post { id: Text, text: Text, author: Int, readers: Set<Int>, is_answered: Bool = false }
 
 // Circles have two or three members.
 data Model {
@@ -63,6 +63,13 @@ fn Model.readable(self, who: Int) -> List<Post> {
   @posts.filter(it => it.readers.has(who)).reversed()
 }
 
+// No post gets to be seven days old here.
+fn Model.feed(self, who: Int) -> List<Int> {
+  open = @readable(who).filter(post => post.readers.has(post.author) and not post.is_answered)
+  others = @mates(who).filter(mate => mate != who)
+  others.sorted_by(mate => not open.any(post => post.author == mate))
+}
+
 test "the server agrees with a plain model" (actions: Actions) with scenarios {
   set_time_limit(2m)
   with_server(() => {
@@ -103,10 +110,11 @@ test "the server agrees with a plain model" (actions: Actions) with scenarios {
             model.posts.push(Post { id: reply.text_at("id"), text: "{step}", author: who, readers })
           }
         }
-        :answer_newest(who) => if model.posts.last() is some(post) {
+        :answer_newest(who) => if edit model.posts.last() is some(post) {
           is_taken = users[who].try_replying(post.id).status() == 201
           expect is_taken == (post.readers.has(who) and post.readers.has(post.author))
           if is_taken and who != post.author {
+            post.is_answered = true
             model.queue = model.queue.filter(other => other != post.author) + [post.author]
           }
         }
@@ -122,7 +130,7 @@ test "the server agrees with a plain model" (actions: Actions) with scenarios {
         if model.circles[who] is none { unplaced.push("c{who}") }
         expect user.reads() == model.readable(who).map(post => post.text).join(" ")
         expect listed(user.api.get("/feed"), "entries", "member.name")
-          == model.mates(who).filter(mate => mate != who).map(mate => "c{mate}").join(" ")
+          == model.feed(who).map(mate => "c{mate}").join(" ")
       }
 
       expect listed(tess.api.get("/circles"), "unplaced") == unplaced.join(" ")
