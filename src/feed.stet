@@ -53,11 +53,16 @@ pub fn view(state: State, user: Str, now: Moment) -> FeedView {
   }
 
   me = access.active_client(state, user)
-  waits = mates_of(me.roster, me.id).map(id => {
-    Wait { entry: entry_for(state, me, id, now), since: waiting_since(state, id) }
-  })
+  entries = in_order(waits_for(state, me, now)).map(wait => wait.entry)
+  FeedView { date: time.date(now), entries }
+}
 
-  FeedView { date: time.date(now), entries: in_order(waits).map(wait => wait.entry) }
+fn waits_for(state: State, reader: AsClient, now: Moment) -> List<Wait> {
+  proved require is_current(state, reader)
+
+  mates_of(reader.roster, reader.id).map(id => {
+    Wait { entry: entry_for(state, reader, id, now), since: waiting_since(state, id) }
+  })
 }
 
 // Whether a client may read what's stored under this key.

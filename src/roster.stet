@@ -244,6 +244,7 @@ pub fn Roster.deactivate(edit self, client: Str) {
 // For a deleted account. Its own requests end with it, but those about it stay.
 pub fn Roster.forget(edit self, client: Str) {
   claim every other in @active { (old @active).has(other) and other != client }
+  claim every other, seat in @seats { (old @seats).get(other) == seat }
   claim every asker: Text {
     if asker == client {
       not @apart.has(asker)

@@ -186,6 +186,9 @@ pub fn State.retire_client(edit self, id: Str) {
 // For a deleted client whose other rows have been erased.
 pub fn State.remove_client(edit self, id: Str) {
   claim if (old self).has_sound_rosters() { @has_sound_rosters() }
+  claim every practice, later in @rosters.contents() {
+    (old @rosters).row(practice) is some(earlier) and seats_nobody(earlier, later)
+  }
 
   practice = @client(id).practice
   avoided = @roster(practice).avoided_by(id)
@@ -340,7 +343,7 @@ pub State is saved_state.Stored {
     // This is proved too, below, where it can rest on `has_sound_rosters`.
     tx.guard_rule("only its asker withdraws a request to be kept apart", requests_stand)
 
-    // The name that's kept is a deleted client's own, and it's kept until someone joins under it.
+    // The name that's kept is a deleted client's own, and whoever joins under it takes it over.
     names_are_followed = former_clients.all_changes(before.former_clients, ((_, id), _, now) => {
       former = now else return true
       before.clients.get(id)?.name == former.name and tx.members.get(id) is none
