@@ -215,8 +215,6 @@ fn State.drop_unneeded_names(edit self, practice: Str, ids: [Text]) {
   claim if (old self).has_sound_rosters() { @has_sound_rosters() }
 
   for id in ids {
-    invariant if (old self).has_sound_rosters() { @has_sound_rosters() }
-
     if @former_clients.has((practice, id)) and not @roster(practice).is_avoided(id) {
       @former_clients.remove((practice, id))
     }

@@ -29,7 +29,6 @@ proof fn counts_agree(
   prove every row in rows { posts.has(row.0) }
   prove every row in rows { keys.has(row.0) }
   pigeonhole(rows, it => it.0, keys)
-  prove every key in keys { state.posts.entries().any(it => it.0 == key) }
   prove every key in keys { rows.any(it => it.0 == key) }
   pigeonhole(keys, it => it, rows.map(it => it.0))
 }
