@@ -7,25 +7,38 @@ None.
 1. Every active client is in one circle within the size limits, or is listed as unplaced.
 2. I never share a circle with someone I asked to be kept apart from, even if they come back under the
    same name. Only I can withdraw that, and no other client is told that I asked.
-3. Nobody reads what I wrote to my circle unless they were in it when I wrote it.
+3. Nobody reads a post or a reply of mine unless they were in my circle when I wrote it.
 4. Nobody is put into a circle unless the trainer approves.
 5. A plan makes only a few changes, and never parts circle mates who really answer each other.
 6. If a circle mate has a post waiting for me, my feed starts with whichever such mate has gone longest
    without a reply, and shows me a waiting post.
 7. Neither my feed's posts nor its `waiting` marks tell of a post that I may not read.
 8. One trainer's clients, circles and plans are out of reach of every other trainer and their clients.
+9. However the circles change, I can read every post of mine, and every reply to it, except from
+   someone I've asked to be kept apart from or whose account is deleted.
+10. My circle mates and I can read and answer each other's posts from any time when we shared a circle,
+    except those lost before the upgrade that added the journal.
 
 ## Other rules
 Circles
 - When two people in one circle are to be kept apart, the one who asked leaves at once.
-- A circle that someone's leaving makes too small closes, and the rest are listed as unplaced. Its posts
-  are lost to all of them, even if they're put together again.
-- Nobody reads a circle that they've left, not even their own posts. If they come back, they read only
-  what's written from then on. So a merger keeps only the host circle's posts.
+- A circle that someone's leaving makes too small closes, and the rest are listed as unplaced.
 - The trainer sees counts, and never the posts.
 - Active clients see the names of their trainer's other active clients.
 
+Who reads what
+- A post or a reply is written to its writer's circle of that moment. A client *was there* for it if
+  they were in that circle then.
+- An active client reads a post that they were there for if they wrote it, if they haven't left that
+  circle since, or if its author is their circle mate now. Any other post gets 404.
+- On a post that they read, a client sees just the replies that they were there for, and `reply_count`
+  counts just those.
+- A client's journal has all of their own posts. An inactive client reads it, those posts and their
+  replies. Any other post gets 403 `inactive`, whether or not it exists.
+
 Requests to be kept apart
+- While a request stands, the asker is shown none of the other person's posts or replies, and
+  `reply_count` leaves those out. Nothing is hidden from anyone else.
 - The trainer learns of a request, but the other person doesn't. If the two were circle mates, the
   other sees the asker leave, and may guess why.
 - A request that's kept under a deleted account's name counts toward the asker's 50. It ends with the
@@ -37,6 +50,8 @@ Measuring
 - A client's and a circle's counts cover only what members wrote since they joined that circle. Who
   answers whom is counted across circles, and only among active clients. A post stays answered
   when the one who answered it becomes inactive.
+- A reply is an answer even if some reader isn't shown it. One to a post from an earlier circle counts
+  toward bonds and ends a wait like any other.
 - Two people really answer each other (a *bond*) if each has answered two of the other's posts.
 - A client is *overlooked* if two or more of their posts are unanswered, and fewer are answered.
 - A circle is *new* until half of its members have been in it for 14 days. Then it's *quiet* if it has
@@ -64,16 +79,18 @@ Plans
   New limits are refused while a circle is outside them.
 
 Posts and feeds
-- A post can't be edited, or deleted except with its author's account. It takes no replies once its
-  author has left the circle.
+- A post can't be edited, or deleted except with its author's account.
+- A client replies to a post that they read if it's their own, or its author is their circle mate now.
+  Otherwise they get 409 `author_left`, or 409 `unplaced` for their own post if they have no circle.
 - A client's wait runs from the last reply that someone else gave them in any circle, or else from
   signing up. The feed is worked out afresh for each request, and doesn't show the waits.
 - A post is *waiting*, for a reader, if it's under seven days old, the reader may reply to it, and
   nobody but its author has replied. Having used up the day's replies doesn't change that.
 - Circle mates with a waiting post come first, and then the others. In each group the longest wait
   comes first.
-- The feed has each member's posts of the past 24 hours, or else their last one. If none of those is
-  waiting but an earlier one is, the newest such post is added at the end.
+- Of each member's posts that the reader reads, from any circle, the feed has those of the past 24
+  hours, or else the last one. If none of those is waiting but an earlier one is, the newest such post
+  is added at the end.
 
 Accounts
 - A name is both the login and what others see, and is unique on the server.
@@ -82,7 +99,7 @@ Accounts
 - A password can't be changed or reset, since a trainer who could reset one could read that client's
   circle. A client who forgets theirs has to be deleted and invited again.
 - An invitation works once, for seven days.
-- Only the trainer makes a client inactive or active. An inactive client reads no posts,
+- Only the trainer makes a client inactive or active. An inactive client writes no posts or replies,
   but can still manage their own profile and lists. They come back as unplaced.
 - Deleting a client unseats them at once. Their posts, the replies to those and their own replies
   are erased moments later, but their id gets 404 at once, except to withdraw a request about them.
@@ -93,4 +110,4 @@ Quotas
 - A client names up to 50 friends and 50 people to be kept apart from, and in any 24 hours writes up
   to 20 posts and 100 replies, of up to 2,000 characters each.
 - Posts never expire. Once memory is full, they're refused with 507, but a request to be kept apart
-  within the quota is still accepted, and so is deleting an account.
+  within the quota is still accepted, even if it closes a circle, and so is deleting an account.
