@@ -64,6 +64,7 @@ fn move_clients(caller: SignedIn<Text>, request: Request, wanted: WantedMoves) -
       fail error_for(e)
     }
 
+    tx.allow_when_full()  // The seats that end take a little room.
     http.json_of(200, view(state, practice))
   })
 }

@@ -60,6 +60,7 @@ fn set_active(caller: SignedIn<Text>, request: Request, id: Str, wanted: Activat
     me = access.trainer(state, tx.user_id)
     me.check_is_own_client(state, tx, id)
     state.set_active(id, wanted.active)
+    tx.allow_when_full()  // The seats that end take a little room.
     http.json_of(200, view(state, state.roster(me.practice), id))
   })
 }

@@ -34,6 +34,7 @@ test "a client who leaves or is dismissed takes all of their rows along" with sc
     expect becomes_true(1m, () => listed(tess.api.get("/clients"), "clients") == "bo cy di ed")
     expect bo.reads() == "kept" and listed(ed.api.get("/me"), "apart") == "bo"
     expect stored_rows("replies").size == 1 and stored_rows("friends").is_empty()
+    expect stored_rows("past_seats").is_empty()
 
     // All that's kept of her is Ed's request and her name, and both go when he withdraws or leaves.
     expect stored_rows("rosters").sum(row => row.value.count(ann.id)) == 1

@@ -183,8 +183,9 @@ fn approve(caller: SignedIn<Text>, request: Request, id: Str) -> Response {
     chosen = undecided(state, me, id)
     after = outcome(state, me.practice, chosen.proposal, tx.now)
       else fail error.conflict("things have changed, so ask for a new plan", code: "stale")
-    state.rosters.put(me.practice, Frozen.of(after))
+    state.replace_roster(me.practice, after)
     state.plans.put(me.practice, Plan { ..chosen, decision: :approved })
+    tx.allow_when_full()  // The seats that end take a little room.
     http.json_of(200, view(state, me, tx.now))
   })
 }

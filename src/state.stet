@@ -5,7 +5,7 @@ import ./activity
 import ./message { Message }
 import ./plan { Plan }
 import ./profile { Profile }
-import ./roster { Roster }
+import ./roster { Roster, Seat }
 
 // One trainer's business. Its id is the trainer's own.
 pub data Practice { trainer_name: Text }
@@ -82,6 +82,11 @@ pub type State {
   // By practice. Nearly every request reads one, and a Frozen isn't copied when it's read.
   pub rosters: store.Table<Text, Frozen<Roster>> = store.Table(),
 
+  // The seats that have ended, by client and the roster's last version that had them. When memory
+  // is full, the store takes about 20 of these rows in one change, so keep them small and
+  // unindexed.
+  pub past_seats: store.Table<(Text, Size), Seat> = store.Table(),
+
   // By the hash of the code.
   pub invitations: store.Table<Text, Invitation, store.InMemory, InvitationIndexes> = store.Table(),
 
@@ -118,7 +123,17 @@ pub fn State.roster(self, practice: Str) -> Frozen<Roster> {
 pub fn State.edit_roster<E>(edit self, practice: Str, change: fn(edit Roster) fails E) {
   var roster = @roster(practice).into_owned()
   change(edit roster)
-  @rosters.put(practice, Frozen.of(roster))
+  @replace_roster(practice, roster)
+}
+
+// Keeps each seat that this ends, since those say who was there for a post or a reply.
+pub fn State.replace_roster(edit self, practice: Str, take later: Roster) {
+  earlier = @roster(practice)
+  for client, seat in earlier.seats {
+    if later.seats.get(client) != seat { @past_seats.insert((client, earlier.version), seat) }
+  }
+
+  @rosters.put(practice, Frozen.of(later))
 }
 
 pub fn State.client(self, id: Str) -> Client {
@@ -276,6 +291,7 @@ pub State is saved_state.Stored {
     State {
       practices,
       rosters,
+      past_seats,
       invitations,
       clients,
       former_clients,
@@ -356,6 +372,33 @@ pub State is saved_state.Stored {
 
     kept_seats_are_dated = tx.keeps_rule("a move exposes no earlier post", seats_are_dated)
     proved require kept_seats_are_dated
+
+    // A past seat is one that has just ended. It goes only as its client's rows are erased.
+    past_seats_are_true = past_seats.all_changes(
+      before.past_seats,
+      ((client, version), was, now) => {
+        seat = now else return client == user
+        was is none
+          and home is some(practice)
+          and before.rosters.get(practice) is some(earlier)
+          and rosters.get(practice) is some(later)
+          and earlier.seats.get(client) == seat
+          and earlier.version == version
+          and version < later.version
+      },
+    )
+
+    tx.guard_rule("a past seat is one that its client had", past_seats_are_true)
+
+    ended_seats_are_kept = rosters.all_changes(before.rosters, (_, was, now) => {
+      earlier = was else return true
+      later = now else return true
+      earlier.seats.all((client, seat) => {
+        later.seats.get(client) == seat or past_seats.get((client, earlier.version)) == seat
+      })
+    })
+
+    tx.guard_rule("a seat that ends is kept", ended_seats_are_kept)
 
     posts_are_addressed = posts.all_changes(before.posts, ((practice, _), was, now) => {
       post = now else return true

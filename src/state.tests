@@ -107,6 +107,37 @@ test "a roster can't be swapped for one that backdates a seat" {
   expect not is_allowed("tess", state => state.rosters.put("tess", Frozen.of(forged)))
 }
 
+test "each seat of a circle that closes is kept" {
+  var state = sample()
+  state.edit_roster("tess", it => it.keep_apart("ann", "bo"))
+  expect state.past_seats.all().keys() == [("ann", 1), ("bo", 1), ("cy", 1)]
+  expect not is_allowed("tess", it => {
+    it.set_active("ann", false)
+    it.past_seats.remove(("bo", 1))
+  })
+}
+
+test "a past seat is one that its client has just left" {
+  (client, circle, version) = (each("ann", "di"), each(1, 2), each(1, 2))
+  seat = Seat { circle, since_version: each(0, 1), joined_at: now }
+  is_true = client == "ann" and circle == 1 and version == 1 and seat.since_version == 1
+  expect not is_allowed("tess", state => state.past_seats.put((client, version), seat))
+  expect is_true == is_allowed("tess", state => {
+    state.set_active("ann", false)
+    state.past_seats.put((client, version), seat)
+  })
+}
+
+test "nobody erases another's past seat" {
+  user = each("ann", "bo", "tess")
+  var before = sample(), tx = saved_state.fake_tx(user, now)
+  before.set_active("ann", false)
+  var after = copy before
+  after.past_seats.remove(("ann", 1))
+  saved_state.run_rules(before, after, edit tx)
+  expect (tx.broken_rule is none) == (user == "ann")
+}
+
 test "a post is for its author's present circle, and is never edited" {
   expect is_allowed("bo", state => post(edit state, "new", "bo"))
   expect not is_allowed("bo", state => post(edit state, "new", "ann"))

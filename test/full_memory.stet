@@ -8,8 +8,9 @@ import ./steps/built { Account, api_for, Created, join, Named, put, start }
 data Move is Json { client: Text, to: Int }
 data Me is Json { apart: List<Named>, apart_former: List<Named> }
 
-const circle_size = 6
-const circle_count = 12
+const circle_size = 12  // the largest, and also the least, so anyone's leaving closes their circle
+const circle_count = 6
+const earlier_moves = 100
 const daily_replies = 100
 const max_kept_apart = 50
 const refusals_when_full = 10  // in a row, since one may only be for memory that's briefly in use
@@ -48,10 +49,18 @@ fn Talkers.fill_memory(edit self) {
   }
 }
 
+fn seat(trainer: web.Client, clients: [Account], first_circle: Int) {
+  moves = List.filled_by(clients.size, i => {
+    Move { client: clients[i].id, to: first_circle + i / circle_size }
+  })
+
+  _ = trainer.post_json<json.RawJson>("/moves", json.object().put("moves", moves).finish())
+}
+
 fn new_talkers(trainer: web.Client) -> Talkers {
   clients = List.filled_by(circle_size * circle_count, i => join(trainer, "talker{i}"))
-  moves = List.filled_by(clients.size, i => Move { client: clients[i].id, to: i / circle_size + 1 })
-  _ = trainer.post_json<json.RawJson>("/moves", json.object().put("moves", moves).finish())
+  put(trainer, "/limits", "\{\"min\":{circle_size},\"max\":{circle_size}}")
+  seat(trainer, clients, first_circle: 1)
   posts = clients.map(client => api_for(client).post_json<Created>("/posts", `{"text":"Ran 5k"}`))
   Talkers { clients, posts }
 }
@@ -66,13 +75,26 @@ fn main() {
   form = login.put("key", "open-sesame-please").finish()
   trainer = api_for(api_for(none).post_json<Account>("/trainers", form))
   var talkers = new_talkers(trainer)
-  (ann, ed) = (copy talkers.clients[0], join(trainer, "ed"))
+  ed = join(trainer, "ed")
   crowd = List.filled_by(max_kept_apart + 1, i => join(trainer, "{i}".pad_end(64, 'x')))
+
+  // These circles will close, so they aren't the talkers'.
+  bystanders = List.filled_by(circle_size * 3, i => join(trainer, "bystander{i}"))
+  for round in 0..=earlier_moves { seat(trainer, bystanders, first_circle: round + 1_000) }
+  ann = copy bystanders[0]
 
   talkers.fill_memory()
   while say(ann, "/posts") { talkers.fill_memory() }
   avoid(ann, ed)
-  avoid(ann, talkers.clients[1])  // who is her circle mate
+  avoid(ann, bystanders[1])  // who is her circle mate
+
+  // The trainer can still move a circle, and close one in either way.
+  talkers.fill_memory()
+  seat(trainer, bystanders[circle_size..][..circle_size], first_circle: 2_000)
+  talkers.fill_memory()
+  put(trainer, "/clients/{bystanders[circle_size].id}/active", `{"active":false}`)
+  talkers.fill_memory()
+  delete(trainer, "/clients/{bystanders[circle_size * 2].id}")
 
   // However many requests there are already, there's room for one more.
   for asker in crowd {
