@@ -48,6 +48,18 @@ test "an earlier post waits for seven days, and only for those who may read it" 
   })
 }
 
+test "a reply that the reader isn't shown is still an answer" with scenarios {
+  with_server(() => {
+    tess = new_trainer("tess")
+    [a, b, c, _] = tess.new_circle(1, "a b c d") else panic("four")
+    b.reply(a.post("ran"))
+    tess.move([b], none)
+    c.avoid(b)
+    expect feed_for(c) == "d() a(ran)"
+    expect c.api.get("/feed").int_at("entries.1.posts.0.reply_count") == 0
+  })
+}
+
 test "the feed starts with whoever has gone longest without a reply" with scenarios {
   with_server(() => {
     [ann, bo, cy, di] = new_trainer("tess").new_circle(1, "ann bo cy di") else panic("four")

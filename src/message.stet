@@ -23,13 +23,21 @@ pub fn Message.new(author: AsClient, audience: Audience, text: MessageText, at: 
 // Returns none if the reader may not see this message.
 pub fn Message.text_for(self, reader: AsClient) -> Text? {
   claim (result is not none)
-    == (reader.practice == @practice and reader.roster.may_read(reader.id, @audience))
+    == (reader.practice == @practice
+      and reader.roster.may_read(reader.id, @audience)
+      and (@author == reader.id or not reader.roster.avoids(reader.id, @author)))
 
   if @is_for(reader) { @text } else { none }
 }
 
 pub fn Message.is_for(self, reader: AsClient) -> Bool {
-  reader.practice == @practice and reader.roster.may_read(reader.id, @audience)
+  @is_open_to(reader) and reader.roster.may_read(reader.id, @audience)
+}
+
+// A request to be kept apart hides the other person's messages, and only from its asker.
+fn Message.is_open_to(self, reader: AsClient) -> Bool {
+  reader.practice == @practice
+    and (@author == reader.id or not reader.roster.avoids(reader.id, @author))
 }
 
 // Whether its author is still there to read a reply.

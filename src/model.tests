@@ -60,7 +60,7 @@ fn Model.move(edit self, people: [Int], to: Int?) -> Bool {
 }
 
 fn Model.readable(self, who: Int) -> List<Post> {
-  @posts.filter(it => it.readers.has(who)).reversed()
+  @posts.filter(it => it.readers.has(who) and not @apart.has((who, it.author))).reversed()
 }
 
 // No post gets to be seven days old here.

@@ -22,8 +22,17 @@ pub data PostView is Json { id: Text, author: Named, at: Moment, text: Text, rep
 // Returns none if the reader may not see this post.
 pub fn view(state: State, reader: AsClient, id: Str, post: Message) -> PostView? {
   text = try post.text_for(reader)
-  reply_count = state.replies.count_under((reader.practice, id))
+  reply_count = replies_shown(state, reader, id)
   PostView { id, author: people.named(state, post.author), at: post.at, text, reply_count }
+}
+
+fn replies_shown(state: State, reader: AsClient, post: Str) -> Int {
+  var count = 0
+  for row in state.replies.all().under((reader.practice, post)) {
+    if row.read(reply => reply.message.is_for(reader)) { count += 1 }
+  }
+
+  count
 }
 
 fn create(caller: SignedIn<Text>, request: Request, new: NewMessage) -> Response {

@@ -36,6 +36,25 @@ test "a post stays readable once its author has left, but takes no more replies"
   })
 }
 
+test "a request to be kept apart hides the other's words from its asker, while it stands"
+    with scenarios {
+  with_server(() => {
+    tess = new_trainer("tess")
+    [a, b, c, d] = tess.new_circle(1, "a b c d") else panic("there are four")
+    p1 = a.post("P1")
+    b.reply(p1, "R1")
+    c.reply(p1, "R2")
+    p2 = b.post("P2")
+    tess.move([b], none)
+    c.avoid(b)
+    expect c.reads() == "P1" and c.thread(p1) == "R2" and c.thread(p2) == "404 not_found"
+    expect c.try_replying(p2).status() == 404
+    expect d.reads() == "P2 P1" and d.thread(p1) == "R1 R2"
+    c.make_up(b)
+    expect c.reads() == "P2 P1" and c.thread(p1) == "R1 R2"
+  })
+}
+
 test "a client may write a hundred replies in a day" with scenarios {
   with_server(() => {
     circle = new_trainer("tess").new_circle(1, "ann bo cy")

@@ -67,6 +67,10 @@ pub fn refusal(reply: Reply) -> Text { "{reply.status()} {reply.text_at("error")
 
 pub fn User.avoid(self, other: User) { expect @api.put("/me/apart/{other.id}", "").status() == 204 }
 
+pub fn User.make_up(self, other: User) {
+  expect @api.delete("/me/apart/{other.id}").status() == 204
+}
+
 pub fn saying(text: Str) -> Text { json.object().put("text", text).finish() }
 
 // Returns the post's id.
@@ -74,6 +78,19 @@ pub fn User.post(self, text: Str) -> Text { @api.post("/posts", saying(text)).te
 
 // The texts of the posts that a client can read, newest first.
 pub fn User.reads(self) -> Text { listed(@api.get("/posts"), "posts", "text") }
+
+// The texts of the replies that a client sees on a post, or else the refusal. The post's own route
+// has to agree, and so does its `reply_count`.
+pub fn User.thread(self, post: Str) -> Text {
+  (one, replies) = (@api.get("/posts/{post}"), @api.get("/posts/{post}/replies"))
+  if one.status() != 200 {
+    expect refusal(replies) == refusal(one)
+    return refusal(one)
+  }
+
+  expect one.int_at("reply_count") == replies.int_at("replies.size")
+  listed(replies, "replies", "text")
+}
 
 pub fn User.try_replying(self, post: Str, text: Str = "Well done") -> Reply {
   @api.post("/posts/{post}/replies", saying(text))
