@@ -3,7 +3,7 @@
 import error
 import server/saved_state { Tx }
 import ./message { Message }
-import ./roster { Roster }
+import ./roster { Audience, Roster }
 import ./state { State }
 
 pub check AsTrainer { pub readonly practice: Text }
@@ -38,11 +38,19 @@ pub fn client(state: State, user: Str) -> AsClient {
 
 pub fn active_client(state: State, user: Str) -> AsClient {
   me = client(state, user)
-  if not me.roster.active.has(user) {
+  me.check_is_active()
+  me
+}
+
+fn AsClient.check_is_active(self) {
+  if not @roster.active.has(@id) {
     fail error.forbidden("your trainer has marked you as inactive", code: "inactive")
   }
+}
 
-  me
+// Whom the client's post or reply would be for.
+pub fn AsClient.audience(self) -> Audience {
+  @roster.audience_of(@id) else fail error.conflict("you aren't in a circle yet", code: "unplaced")
 }
 
 // Another practice's client gets 404, as if they didn't exist. So does a deleted one, whose row
@@ -64,9 +72,11 @@ pub fn AsClient.check_is_other_client(self, state: State, tx: Tx, id: Str) {
   error.check(id != @id, "you can't name yourself")
 }
 
-// A post that the client may not read gets 404 too.
+// A post that the client may not read gets 404 too. An inactive client may only ask for their own.
 pub fn AsClient.post(self, state: State, id: Str) -> Message {
-  post = error.found(state.posts.get((@practice, id)))
+  stored = state.posts.get((@practice, id))
+  if stored?.author != @id { @check_is_active() }
+  post = error.found(stored)
   if post.text_for(self) is none { fail error.not_found() }
   post
 }

@@ -99,7 +99,7 @@ fn Activity.add_author(edit self, state: State, roster: Roster, author: Text, no
 
     answerers = answerers_of(state, key)
     count_answers(edit @answers, answerers, roster, author)
-    if post.reaches_author(roster) { tally.add_post(not answerers.is_empty(), now - post.at) }
+    if post.author_has_stayed(roster) { tally.add_post(not answerers.is_empty(), now - post.at) }
   }
 
   prove every answerer: Text {

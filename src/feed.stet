@@ -5,10 +5,11 @@ import server/http { Request, SignedIn }
 import server/verbs { Verbs }
 import ./access { AsClient }
 import ./activity
+import ./message { PostReply }
 import ./people { Named }
 import ./posts { PostView }
 import ./roster { Roster }
-import ./state { database, PostReply, State }
+import ./state { database, State }
 
 const time_to_wait = 168h  // An older post is no longer waiting.
 
@@ -70,7 +71,7 @@ spec fn is_readable(state: State, reader: Text, key: (Text, Text)) -> Bool {
   state.posts.row(key) is some(post)
     and state.clients.row(reader)?.practice == post.practice
     and state.rosters.row(post.practice) is some(roster)
-    and roster.may_read(reader, post.audience)
+    and roster.has_stayed_since(reader, post.audience)
 }
 
 // Whether it's the author's post, is under seven days old, the reader may reply to it, and nobody
@@ -86,7 +87,7 @@ spec fn is_waiting(
     and state.posts.row(key) is some(post)
     and post.author == author
     and post.at > now - 168h
-    and state.rosters.row(post.practice)?.may_read(author, post.audience) == true
+    and state.rosters.row(post.practice)?.has_stayed_since(author, post.audience) == true
     and not has_answer(state, key)
 }
 
@@ -145,7 +146,9 @@ fn waiting_posts(state: State, reader: AsClient, author: Str, now: Moment) -> Li
       if is_waiting(state, reader.id, author, it, now) { _rest.has(it) or waiting.has(it) }
     }
 
-    if post.is_for(reader) and post.reaches_author(reader.roster) and not is_answered(state, key) {
+    if post.is_post_for(reader)
+        and post.author_has_stayed(reader.roster)
+        and not is_answered(state, key) {
       waiting.push(key)
     }
   }
@@ -230,7 +233,7 @@ fn latest_posts(state: State, reader: AsClient, author: Str, now: Moment) -> Lis
   for row in state.posts.all_with_key(it => it.written_by, author).reversed() {
     post = row.value()
     if post.at <= now - 24h and not shown.is_empty() { break }
-    if not post.reaches_author(reader.roster) { break }
+    if not post.author_has_stayed(reader.roster) { break }
     shown.push(posts.view(state, reader, row.key().1, post) else break)
   }
 

@@ -25,6 +25,7 @@ fn set_up_customer(name: Str) -> Customer {
     refused: [
       (one.api, "/* except /me/* /people /posts/* /feed /logout /login /join /trainers /healthz"),
       (trainer.api, "/posts/*"),
+      (trainer.api, "/me/posts"),
     ],
     leavers: [(spare.api, trainer.api.new_request("DELETE", "/clients/{spare.id}", ""))],
   }

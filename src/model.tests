@@ -110,9 +110,12 @@ test "the server agrees with a plain model" (actions: Actions) with scenarios {
             model.posts.push(Post { id: reply.text_at("id"), text: "{step}", author: who, readers })
           }
         }
-        :answer_newest(who) => if edit model.posts.last() is some(post) {
+        :answer_newest(who) => {
+          mates = model.mates(who)
+          edit post = model.posts.last() else continue
           is_taken = users[who].try_replying(post.id).status() == 201
-          expect is_taken == (post.readers.has(who) and post.readers.has(post.author))
+          expect is_taken
+            == ((who == post.author or post.readers.has(who)) and mates.has(post.author))
           if is_taken and who != post.author {
             post.is_answered = true
             model.queue = model.queue.filter(other => other != post.author) + [post.author]

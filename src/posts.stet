@@ -14,6 +14,7 @@ pub fn add_routes(edit router: http.Router<Text>) {
   router.write("POST /posts", create)
   router.read("GET /posts", list)
   router.read("GET /posts/:id", show)
+  router.read("GET /me/posts", list_own)
 }
 
 pub data NewMessage is Json { text: MessageText }
@@ -29,7 +30,7 @@ pub fn view(state: State, reader: AsClient, id: Str, post: Message) -> PostView?
 fn replies_shown(state: State, reader: AsClient, post: Str) -> Int {
   var count = 0
   for row in state.replies.all().under((reader.practice, post)) {
-    if row.read(reply => reply.message.is_for(reader)) { count += 1 }
+    if row.read(reply => reply.is_for(reader)) { count += 1 }
   }
 
   count
@@ -38,8 +39,7 @@ fn replies_shown(state: State, reader: AsClient, post: Str) -> Int {
 fn create(caller: SignedIn<Text>, request: Request, new: NewMessage) -> Response {
   database.write(request, caller, (state, tx) => {
     me = access.active_client(state, tx.user_id)
-    audience = me.roster.audience_of(me.id)
-      else fail error.conflict("you aren't in a circle yet", code: "unplaced")
+    audience = me.audience()
     today = state.posts.all_by(it => it.author).under(me.id).after((me.id, tx.now - 24h)).count()
     if today >= max_daily_posts {
       fail error.new(429, "you have posted too many updates today", code: "too_many_posts")
@@ -77,11 +77,26 @@ pub fn page_view(state: State, user: Str, paging: Paging) -> PostsView {
   PostsView { posts: page.items, next: page.next }
 }
 
+fn list_own(caller: SignedIn<Text>, request: Request, paging: Paging) -> PostsView {
+  database.read(request, state => journal_view(state, caller.id, paging))
+}
+
+// All of a client's own posts, from every circle. The newest come first.
+pub fn journal_view(state: State, user: Str, paging: Paging) -> PostsView {
+  me = access.client(state, user)
+  page = state.posts
+    .all_with_key(it => it.written_by, me.id)
+    .reversed()
+    .page(paging.from, paging.limit, ((_, id), post) => view(state, me, id, post))
+
+  PostsView { posts: page.items, next: page.next }
+}
+
 fn show(caller: SignedIn<Text>, request: Request, id: Str) -> PostView {
   database.read(request, state => one_view(state, caller.id, id))
 }
 
 pub fn one_view(state: State, user: Str, id: Str) -> PostView {
-  me = access.active_client(state, user)
+  me = access.client(state, user)
   error.found(view(state, me, id, me.post(state, id)))
 }

@@ -91,3 +91,37 @@ test "whatever fails, an acknowledged post is kept and a retry doesn't save it t
     expect ann.reads() == "ran ran"
   })
 }
+
+test "the journal has a client's own posts from every circle, placed or not" with scenarios {
+  with_server(() => {
+    tess = new_trainer("tess")
+    [a, b, ..] = tess.new_circle(1, "a b c d") else panic("there are four")
+    _ = tess.new_circle(2, "e f g")
+    p1 = a.post("P1")
+    b.reply(p1, "R1")
+    _ = b.post("P2")
+    tess.move([a], 2)
+    _ = a.post("P3")
+    match each("placed", "unplaced", "inactive") {
+      "unplaced" => tess.move([a], none)
+      "inactive" => tess.set_active(a, false)
+      else => {}
+    }
+
+    expect a.journal() == "P3 P1" and a.pages("/me/posts", 1) == "P3 | P1"
+    expect a.thread(p1) == "R1" and a.api.get("/me/posts").int_at("posts.1.reply_count") == 1
+    expect refusal(tess.api.get("/me/posts")) == "403 not_client"
+  })
+}
+
+test "an inactive client reads only their own posts, and replies to none" with scenarios {
+  with_server(() => {
+    tess = new_trainer("tess")
+    [a, _, c] = tess.new_circle(1, "a b c") else panic("there are three")
+    (p1, p2) = (a.post("P1"), c.post("P2"))
+    tess.set_active(c, false)
+    expect c.thread(p2) == "" and [p1, "missing"].all(id => c.thread(id) == "403 inactive")
+    expect ["/posts", "/feed"].all(path => refusal(c.api.get(path)) == "403 inactive")
+    expect refusal(c.try_replying(p2)) == "403 inactive"
+  })
+}

@@ -68,6 +68,13 @@ pub fn hidden_from_posts(edit state: State, secret: Secret, paging: Paging) -> P
   is_hidden(edit state, secret, it => posts.page_view(it, secret.viewer, paging))
 }
 
+pub fn hidden_from_journal(edit state: State, secret: Secret, paging: Paging) -> ProofOnly<Bool>
+    fails nothing {
+  claim result
+
+  is_hidden(edit state, secret, it => posts.journal_view(it, secret.viewer, paging))
+}
+
 pub fn hidden_from_replies(
   edit state: State,
   secret: Secret,

@@ -1,13 +1,13 @@
-// Replies to updates. A reply has its post's audience, so a newcomer sees no part of an old thread.
+// Replies to updates. A reply is written to its writer's present circle, wherever the post was.
 import error
 import json { Json }
 import server/http { Created, Reply, Request, Response, SignedIn }
 import server/verbs { Verbs }
 import ./access { AsClient }
-import ./message { Message }
+import ./message { Message, PostReply }
 import ./people { Named }
 import ./posts { NewMessage, Paging }
-import ./state { database, PostReply, State }
+import ./state { database, State }
 
 const max_daily_replies = 100
 
@@ -18,18 +18,19 @@ pub fn add_routes(edit router: http.Router<Text>) {
 
 pub data ReplyView is Json { id: Text, author: Named, at: Moment, text: Text }
 
-fn view(state: State, reader: AsClient, id: Str, reply: Message) -> ReplyView? {
+fn view(state: State, reader: AsClient, id: Str, reply: PostReply) -> ReplyView? {
   text = try reply.text_for(reader)
-  ReplyView { id, author: people.named(state, reply.author), at: reply.at, text }
+  ReplyView { id, author: people.named(state, reply.message.author), at: reply.message.at, text }
 }
 
 fn create(caller: SignedIn<Text>, request: Request, id: Str, new: NewMessage) -> Response {
   database.write(request, caller, (state, tx) => {
     me = access.active_client(state, tx.user_id)
     post = me.post(state, id)
+    audience = me.audience()
 
     // Otherwise the post would count as answered, though its author could never see the reply.
-    if not post.reaches_author(me.roster) {
+    if not me.roster.are_together(me.id, post.author) {
       fail error.conflict("its author has left the circle since", code: "author_left")
     }
 
@@ -39,9 +40,9 @@ fn create(caller: SignedIn<Text>, request: Request, id: Str, new: NewMessage) ->
     }
 
     reply_id = tx.new_id()
-    reply = Message(me, post.audience, new.text, tx.now)
-    shown = view(state, me, reply_id, reply) else panic("a reply has its post's readers")
-    state.replies.insert((me.practice, id, reply_id), PostReply { message: reply, to: post.author })
+    reply = PostReply { message: Message(me, audience, new.text, tx.now), to: post.author }
+    shown = view(state, me, reply_id, reply) else panic("an author can read their new reply")
+    state.replies.insert((me.practice, id, reply_id), reply)
     Created(shown).respond()
   })
 }
@@ -55,11 +56,11 @@ fn list(caller: SignedIn<Text>, request: Request, id: Str, paging: Paging) -> Re
 
 // The oldest come first.
 pub fn page_view(state: State, user: Str, id: Str, paging: Paging) -> RepliesView {
-  me = access.active_client(state, user)
+  me = access.client(state, user)
   _ = me.post(state, id)
   rows = state.replies.all().under((me.practice, id))
   page = rows.page(paging.from, paging.limit, ((_, _, reply_id), reply) => {
-    view(state, me, reply_id, reply.message)
+    view(state, me, reply_id, reply)
   })
 
   RepliesView { replies: page.items, next: page.next }

@@ -36,6 +36,37 @@ test "a post stays readable once its author has left, but takes no more replies"
   })
 }
 
+test "an author's reply to an earlier post is for her present circle, if she has one"
+    with scenarios {
+  with_server(() => {
+    tess = new_trainer("tess")
+    [a, b, ..] = tess.new_circle(1, "a b c d") else panic("there are four")
+    e = tess.new_circle(2, "e f g")[0]
+    p1 = a.post("P1")
+    tess.move([a], none)
+    expect refusal(a.try_replying(p1)) == "409 unplaced"
+    tess.move([a], 2)
+    a.reply(p1, "R1")
+    expect a.thread(p1) == "R1" and b.thread(p1) == "" and e.thread(p1) == "404 not_found"
+  })
+}
+
+test "the journal hides the replies of someone whom its author asked to be kept apart from"
+    with scenarios {
+  with_server(() => {
+    [a, b, c, ..] = new_trainer("tess").new_circle(1, "a b c d e") else panic("there are five")
+    p1 = a.post("P1")
+    b.reply(p1, "R1")
+    c.reply(p1, "R2")
+    _ = b.post("P2")
+    a.avoid(b)
+    expect a.api.get("/me/posts").int_at("posts.0.reply_count") == 1 and a.thread(p1) == "R2"
+    expect b.reads() == "P2 P1" and b.thread(p1) == "R1 R2"
+    a.make_up(b)
+    expect a.thread(p1) == "R1 R2"
+  })
+}
+
 test "a request to be kept apart hides the other's words from its asker, while it stands"
     with scenarios {
   with_server(() => {

@@ -110,6 +110,13 @@ pub fn Roster.new() -> Roster { Roster {} }
 
 pub fn Roster.circle_of(self, client: Str) -> CircleNumber? { @seats.get(client)?.circle }
 
+// Whether these two are in one circle now.
+pub fn Roster.are_together(self, one: Str, other: Str) -> Bool {
+  claim result == (@circle_of(one) is some(circle) and @circle_of(other) == circle)
+
+  share_a_circle(@seats, one, other)
+}
+
 pub fn Roster.members(self, circle: CircleNumber) -> List<Text> {
   claim every client: Text { result.has(client) == (@circle_of(client) == circle) }
 
@@ -153,14 +160,14 @@ pub fn Roster.audience_of(self, author: Str) -> Audience? {
   // At first, a post can be read by its author's circle mates, and by nobody else.
   claim if result is some(audience) {
     every reader: Text {
-      @may_read(reader, audience) == (@circle_of(reader) == @circle_of(author))
+      @has_stayed_since(reader, audience) == (@circle_of(reader) == @circle_of(author))
     }
   }
 
   Audience { circle: try @circle_of(author), version: @version }
 }
 
-pub fn Roster.may_read(self, reader: Str, audience: Audience) -> Bool {
+pub fn Roster.has_stayed_since(self, reader: Str, audience: Audience) -> Bool {
   @seats.get(reader) is some(seat)
     and seat.circle == audience.circle
     and seat.since_version <= audience.version
@@ -176,7 +183,7 @@ pub fn Roster.follows(self, before: Roster) -> Bool {
 // No change lets anyone read a post that they couldn't read before it.
 pub proof fn moving_exposes_nothing(before: Roster, after: Roster, reader: Str, post: Audience) {
   require after.follows(before) and post.version <= before.version
-  claim if after.may_read(reader, post) { before.may_read(reader, post) }
+  claim if after.has_stayed_since(reader, post) { before.has_stayed_since(reader, post) }
 }
 
 // Nor does any series of changes.

@@ -79,6 +79,20 @@ pub fn User.post(self, text: Str) -> Text { @api.post("/posts", saying(text)).te
 // The texts of the posts that a client can read, newest first.
 pub fn User.reads(self) -> Text { listed(@api.get("/posts"), "posts", "text") }
 
+pub fn User.journal(self) -> Text { listed(@api.get("/me/posts"), "posts", "text") }
+
+// The texts in each page of a list of posts or replies, as in "P3 P2 | P1".
+pub fn User.pages(self, path: Str, limit: Int) -> Text {
+  list = if path.ends_with("/replies") { "replies" } else { "posts" }
+  var pages = List<Text>(), from = ""
+  loop {
+    page = @api.get("{path}?limit={limit}&from={from}")
+    pages.push(listed(page, list, "text"))
+    if page.json_at("next") == "null" { return pages.join(" | ") }
+    from = page.text_at("next")
+  }
+}
+
 // The texts of the replies that a client sees on a post, or else the refusal. The post's own route
 // has to agree, and so does its `reply_count`.
 pub fn User.thread(self, post: Str) -> Text {

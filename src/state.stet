@@ -2,7 +2,7 @@
 import server/saved_state { Tx }
 import server/store
 import ./activity
-import ./message { Message }
+import ./message { Message, PostReply }
 import ./plan { Plan }
 import ./profile { Profile }
 import ./roster { Roster, Seat }
@@ -50,12 +50,6 @@ pub PostIndexes is store.Indexes<(Text, Text), Message> {
     @written_by.add(post.author)
   }
 }
-
-// `to` is the author of the post.
-pub data PostReply { message: Message, to: Text }
-
-// Replying to your own post isn't an answer to it.
-pub fn PostReply.is_answer(self) -> Bool { @message.author != @to }
 
 pub data ReplyIndexes {
   author: store.Index<(Text, Moment)>,
@@ -421,12 +415,13 @@ pub State is saved_state.Stored {
         and reply.to == post.author
         and reply.message.author == user
         and reply.message.practice == practice
-        and reply.message.audience == post.audience
-        and rosters.get(practice)?.may_read(user, post.audience) == true
+        and rosters.get(practice) is some(roster)
+        and roster.audience_of(user) == reply.message.audience
+        and roster.are_together(user, post.author)
     })
 
     kept_replies_are_addressed = tx.keeps_rule(
-      "a reply is from and for its post's readers, and is never edited",
+      "a reply is for its author's present circle, which has the post's author, and is never edited",
       replies_are_addressed,
     )
     proved require kept_replies_are_addressed

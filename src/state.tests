@@ -148,13 +148,32 @@ test "a post is for its author's present circle, and is never edited" {
   expect not is_allowed("bo", state => post(edit state, "new", "bo", wrong))
 }
 
-test "a reply is from and for its post's readers" {
+test "a reply is for its author's present circle, which has the post's author" {
   (user, circle, post_id) = (each("bo", "di"), each(1, 2), each("first", "missing"))
   is_sound = user == "bo" and circle == 1 and post_id == "first"
   expect is_sound == is_allowed(user, state => {
     reply = Message(access.client(state, user), Audience { circle, version: 1 }, "Hi", now)
     state.replies.insert(("tess", post_id, "new"), PostReply { message: reply, to: "ann" })
   })
+}
+
+test "nobody replies to a post whose author is in another circle" {
+  is_author_moved = each(true, false)
+  var before = sample(), tx = saved_state.fake_tx("bo", now)
+  moves = (if is_author_moved { "bo cy di ann" } else { "bo cy di" }).words().list()
+  before.edit_roster("tess", roster => {
+    roster.regroup(
+      [Move { client: "ann", to: none }] + moves.map(it => Move { client: it, to: 2 }),
+      now,
+    )
+  })
+
+  var after = copy before
+  bo = access.client(after, "bo")
+  reply = PostReply { message: Message(bo, bo.audience(), "Hi", now), to: "ann" }
+  after.replies.insert(("tess", "first", "new"), reply)
+  saved_state.run_rules(before, after, edit tx)
+  expect (tx.broken_rule is none) == is_author_moved
 }
 
 test "only the trainer decides on a plan" {
