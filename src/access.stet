@@ -3,7 +3,7 @@
 import error
 import server/saved_state { Tx }
 import ./message { Message }
-import ./roster { Audience, Roster }
+import ./roster { Audience, Roster, Stay }
 import ./state { State }
 
 pub check AsTrainer { pub readonly practice: Text }
@@ -22,6 +22,7 @@ pub check AsClient {
   pub readonly id: Text,
   pub readonly practice: Text,
   pub readonly roster: Frozen<Roster>,  // as it was when the check was made
+  pub readonly past_stays: List<Stay>,  // the latest first
 }
 
 pub fn client(state: State, user: Str) -> AsClient {
@@ -33,7 +34,12 @@ pub fn client(state: State, user: Str) -> AsClient {
 
   row = state.clients.get(user)
     else fail error.forbidden("only a client may do this", code: "not_client")
-  AsClient { id: user, practice: row.practice, roster: state.roster(row.practice) }
+  AsClient {
+    id: user,
+    practice: row.practice,
+    roster: state.roster(row.practice),
+    past_stays: state.past_stays(user),
+  }
 }
 
 pub fn active_client(state: State, user: Str) -> AsClient {
@@ -46,6 +52,11 @@ fn AsClient.check_is_active(self) {
   if not @roster.active.has(@id) {
     fail error.forbidden("your trainer has marked you as inactive", code: "inactive")
   }
+}
+
+// Whether the client was in that circle then.
+pub fn AsClient.was_there(self, audience: Audience) -> Bool {
+  @roster.has_stayed_since(@id, audience) or @past_stays.any(stay => stay.covers(audience))
 }
 
 // Whom the client's post or reply would be for.

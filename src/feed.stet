@@ -10,6 +10,7 @@ import ./people { Named }
 import ./posts { PostView }
 import ./roster { Roster }
 import ./state { database, State }
+import ./timeline
 
 const time_to_wait = 168h  // An older post is no longer waiting.
 
@@ -61,7 +62,7 @@ pub fn view(state: State, user: Str, now: Moment) -> FeedView {
 fn waits_for(state: State, reader: AsClient, now: Moment) -> List<Wait> {
   proved require is_current(state, reader)
 
-  mates_of(reader.roster, reader.id).map(id => {
+  reader.roster.mates_of(reader.id).map(id => {
     Wait { entry: entry_for(state, reader, id, now), since: waiting_since(state, id) }
   })
 }
@@ -146,11 +147,7 @@ fn waiting_posts(state: State, reader: AsClient, author: Str, now: Moment) -> Li
       if is_waiting(state, reader.id, author, it, now) { _rest.has(it) or waiting.has(it) }
     }
 
-    if post.is_post_for(reader)
-        and post.author_has_stayed(reader.roster)
-        and not is_answered(state, key) {
-      waiting.push(key)
-    }
+    if post.is_post_for(reader) and not is_answered(state, key) { waiting.push(key) }
   }
 
   waiting
@@ -168,18 +165,6 @@ fn is_answered(state: State, post: (Text, Text)) -> Bool {
   }
 
   false
-}
-
-fn mates_of(roster: Roster, client: Str) -> List<Text> {
-  claim every other: Text {
-    result.has(other)
-      == (other != client
-        and roster.circle_of(client) is some(circle)
-        and roster.circle_of(other) == circle)
-  }
-
-  circle = roster.circle_of(client) else return []
-  roster.members(circle).filter(other => other != client)
 }
 
 data Wait { entry: Entry, since: Moment }
@@ -220,9 +205,8 @@ fn waiting_since(state: State, client: Str) -> Moment {
   last.first()?.message.at else state.client(client).joined_at
 }
 
-// An author's posts of the past day, newest first. If there are none, it's their last one, so that
-// there's still something to answer. A post that predates either one's seat ends the walk, since
-// all that were written before it do too.
+// Of a mate's posts that the reader was there for, those of the past day, newest first. If there
+// are none, it's the last one, so that there's still something to answer.
 fn latest_posts(state: State, reader: AsClient, author: Str, now: Moment) -> List<PostView> {
   proved require is_current(state, reader)
   claim every it in result {
@@ -230,11 +214,13 @@ fn latest_posts(state: State, reader: AsClient, author: Str, now: Moment) -> Lis
   }
 
   var shown = List<PostView>()
-  for row in state.posts.all_with_key(it => it.written_by, author).reversed() {
-    post = row.value()
-    if post.at <= now - 24h and not shown.is_empty() { break }
-    if not post.author_has_stayed(reader.roster) { break }
-    shown.push(posts.view(state, reader, row.key().1, post) else break)
+  seat = reader.roster.seats.get(reader.id) else panic("someone with a mate has a seat")
+  for stay in [seat.held_through(reader.roster.version)] + reader.past_stays {
+    for row in timeline.written_during(state, author, stay) {
+      post = row.value()
+      if post.at <= now - 24h and not shown.is_empty() { return shown }
+      shown.push(posts.view(state, reader, row.key().1, post) else panic("they were there for it"))
+    }
   }
 
   shown

@@ -60,6 +60,45 @@ test "a reply that the reader isn't shown is still an answer" with scenarios {
   })
 }
 
+test "friends who are merged into another circle go on with their conversation" with scenarios {
+  with_server(() => {
+    tess = new_trainer("tess")
+    friends = tess.new_circle(1, "a b c")
+    [a, b, c] = friends else panic("three")
+    [d, e, _] = tess.new_circle(2, "d e f") else panic("three")
+    p1 = a.post("P1")
+    _ = d.post("P2")
+    tess.move(friends, 2)
+    expect b.reads() == "P1" and e.reads() == "P2" and feed_for(b) == "a*(P1) c() d() e() f()"
+
+    b.reply(p1, "R1")
+    expect a.thread(p1) == "R1" and c.thread(p1) == "R1" and e.thread(p1) == "404 not_found"
+    expect feed_for(b) == "c() d() e() f() a(P1)"
+    report = tess.api.get("/activity")
+    expect report.int_at("clients.0.posts") == 0 and listed(report, "answers", "from") == b.id
+    expect report.text_at("answers.0.to") == a.id and report.int_at("answers.0.posts_answered") == 1
+  })
+}
+
+test "a reply in another circle is never shown to those who weren't there, but is an answer"
+    with scenarios {
+  with_server(() => {
+    tess = new_trainer("tess")
+    [a, b, c, ..] = tess.new_circle(1, "a b c d e") else panic("five")
+    f = tess.new_circle(2, "f g h")[0]
+    p1 = a.post("P1")
+    tess.move([a, b], 2)
+    b.reply(p1, "R1")
+    expect a.thread(p1) == "R1" and b.thread(p1) == "R1"
+    expect c.thread(p1) == "" and f.thread(p1) == "404 not_found"
+
+    swap = "[\{\"client\":\"{c.id}\",\"to\":2},\{\"client\":\"{f.id}\",\"to\":1}]"
+    expect tess.api.post("/moves", "\{\"moves\":{swap}}").status() == 200
+    expect c.thread(p1) == "" and f.thread(p1) == "404 not_found"
+    expect feed_for(c) == "b() g() h() a(P1)"
+  })
+}
+
 test "the feed starts with whoever has gone longest without a reply" with scenarios {
   with_server(() => {
     [ann, bo, cy, di] = new_trainer("tess").new_circle(1, "ann bo cy di") else panic("four")
@@ -138,7 +177,8 @@ test "a post to a new circle is in its feed, even if the clock has gone back" wi
   })
 }
 
-// Before each of Ann's posts, the clock moves by some hours, and she or Bo may leave and come back.
+// Before each of Ann's posts, the clock moves by some hours, and she or Bo may leave and come back,
+// which loses them nothing.
 type Rejoiner = nobody | author | reader
 type Hours = Int where -30 <= it <= 30
 type Turns = List<(Hours, Rejoiner)> where it.size <= 6
@@ -156,8 +196,6 @@ test "whatever the clock does, an entry has the latest posts that can be answere
       if rejoiner is not :nobody {
         who = if rejoiner is :author { ann } else { bo }
         for to in [none, some(1)] { tess.move([who], to) }
-        answerable.clear()
-        expect first_entry(bo) == ""
       }
 
       _ = ann.post("{at}")
@@ -171,7 +209,7 @@ test "whatever the clock does, an entry has the latest posts that can be answere
 type Who = Int where 0 <= it < 4
 type Back = Int where 0 <= it < 3
 type Jump = Int where -4 <= it <= 8
-type Event = posts(Who) | replies(Who, Back) | rejoins(Who) | passes(Jump)
+type Event = posts(Who) | replies(Who, Back) | rejoins(Who) | misses_post(Who) | passes(Jump)
 type Events = List<Event> where it.size <= 12
 
 data Post { id: Text, text: Text, author: Int, hour: Int, readers: Set<Int>, is_answered: Bool }
@@ -183,10 +221,14 @@ data Model {
   waits: List<(Int, Int)> = [(0, -4), (0, -3), (0, -2), (0, -1)],
 }
 
+fn Model.add_post(edit self, users: [User], author: Int, text: Str, readers: Set<Int>) {
+  id = users[author].post(text)
+  @posts.insert(0, Post { id, text, author, hour: @hour, readers, is_answered: false })
+}
+
 fn Model.feed_for(self, reader: Int) -> Text {
   entries = [0, 1, 2, 3].filter(mate => mate != reader).map(mate => {
-    open =
-      @posts.filter(it => it.author == mate and it.readers.has(reader) and it.readers.has(mate))
+    open = @posts.filter(it => it.author == mate and it.readers.has(reader))
     waiting = open.filter(it => @hour - it.hour < 7 * 24 and not it.is_answered)
     latest = open.find_where(it => it != open[0] and @hour - it.hour >= 24) else open.size
     var shown = copy open[..latest]
@@ -207,18 +249,7 @@ test "every feed agrees with a plain model of waiting posts" (events: Events) wi
     for step, event in [Event.posts(0), :posts(0), :passes(2), :posts(0), :posts(1)] + events {
       move_clock(1s)
       match event {
-        :posts(author) => {
-          (text, readers) = ("{step}", Set.of([0, 1, 2, 3]))
-          id = users[author].post(text)
-          model.posts.insert(0, Post {
-            id,
-            text,
-            author,
-            hour: model.hour,
-            readers,
-            is_answered: false,
-          })
-        }
+        :posts(author) => model.add_post(users, author, "{step}", Set.of([0, 1, 2, 3]))
         :replies(who, back) => {
           edit post = model.posts[back]
           if users[who].try_replying(post.id).status() == 201 and who != post.author {
@@ -228,7 +259,16 @@ test "every feed agrees with a plain model of waiting posts" (events: Events) wi
         }
         :rejoins(who) => {
           for to in [none, some(1)] { tess.move([users[who]], to) }
-          for edit post in model.posts { post.readers.swap_remove(who) }
+        }
+        :misses_post(who) => {
+          tess.move([users[who]], none)
+          model.add_post(
+            users,
+            (who + 1) % 4,
+            "{step}",
+            Set.of([0, 1, 2, 3].filter(it => it != who)),
+          )
+          tess.move([users[who]], 1)
         }
         :passes(jump) => {
           move_clock(12h * jump)

@@ -26,7 +26,9 @@ pub fn Message.text_for(self, reader: AsClient) -> Text? {
   claim (result is not none)
     == (reader.practice == @practice
       and (@author == reader.id
-        or (reader.roster.has_stayed_since(reader.id, @audience)
+        or (reader.was_there(@audience)
+          and (reader.roster.has_stayed_since(reader.id, @audience)
+            or reader.roster.are_together(reader.id, @author))
           and not reader.roster.avoids(reader.id, @author))))
 
   if @is_post_for(reader) { @text } else { none }
@@ -34,7 +36,9 @@ pub fn Message.text_for(self, reader: AsClient) -> Text? {
 
 pub fn Message.is_post_for(self, reader: AsClient) -> Bool {
   @is_open_to(reader)
-    and (@author == reader.id or reader.roster.has_stayed_since(reader.id, @audience))
+    and (@author == reader.id
+      or reader.roster.has_stayed_since(reader.id, @audience)
+      or (reader.roster.are_together(reader.id, @author) and reader.was_there(@audience)))
 }
 
 // A request to be kept apart hides the other person's messages, and only from its asker.
@@ -58,7 +62,7 @@ pub fn PostReply.is_answer(self) -> Bool { @message.author != @to }
 pub fn PostReply.text_for(self, reader: AsClient) -> Text? {
   claim (result is not none)
     == (reader.practice == @message.practice
-      and (@to == reader.id or reader.roster.has_stayed_since(reader.id, @message.audience))
+      and (@to == reader.id or reader.was_there(@message.audience))
       and (@message.author == reader.id or not reader.roster.avoids(reader.id, @message.author)))
 
   if @is_for(reader) { @message.text } else { none }
@@ -66,6 +70,5 @@ pub fn PostReply.text_for(self, reader: AsClient) -> Text? {
 
 // A post's author is there for every reply to it, even if an earlier release didn't keep that seat.
 pub fn PostReply.is_for(self, reader: AsClient) -> Bool {
-  @message.is_open_to(reader)
-    and (@to == reader.id or reader.roster.has_stayed_since(reader.id, @message.audience))
+  @message.is_open_to(reader) and (@to == reader.id or reader.was_there(@message.audience))
 }

@@ -1,5 +1,5 @@
 // Runs generated actions on the real server and on a plain model of the spec, and compares what
-// everyone is shown after each one. The model has no versions: a post just lists its readers.
+// everyone is shown after each one. The model has no versions: a post just lists who was there.
 import server/scenarios { kill, move_clock, start }
 import ./scenes { listed, new_trainer, saying, with_server }
 
@@ -18,7 +18,14 @@ type Action =
 
 type Actions = List<Action> where it.size <= 14
 
-data Post { id: Text, text: Text, author: Int, readers: Set<Int>, is_answered: Bool = false }
+data Post {
+  id: Text,
+  text: Text,
+  author: Int,
+  were_there: Set<Int>,
+  have_left: Set<Int> = Set(),
+  is_answered: Bool = false,
+}
 
 // Circles have two or three members.
 data Model {
@@ -40,7 +47,7 @@ fn Model.is_sound(self) -> Bool {
 fn Model.put(edit self, who: Int, circle: Int?) {
   if @circles[who] == circle { return }
   @circles[who] = circle
-  for edit post in @posts { post.readers.swap_remove(who) }
+  for edit post in @posts { post.have_left.add(who) }
 }
 
 fn Model.take_out(edit self, who: Int) {
@@ -59,13 +66,17 @@ fn Model.move(edit self, people: [Int], to: Int?) -> Bool {
   true
 }
 
-fn Model.readable(self, who: Int) -> List<Post> {
-  @posts.filter(it => it.readers.has(who) and not @apart.has((who, it.author))).reversed()
+fn Model.reads(self, who: Int, post: Post) -> Bool {
+  post.were_there.has(who)
+    and (post.author == who or not post.have_left.has(who) or @mates(who).has(post.author))
+    and not @apart.has((who, post.author))
 }
+
+fn Model.readable(self, who: Int) -> List<Post> { @posts.filter(it => @reads(who, it)).reversed() }
 
 // No post gets to be seven days old here.
 fn Model.feed(self, who: Int) -> List<Int> {
-  open = @readable(who).filter(post => post.readers.has(post.author) and not post.is_answered)
+  open = @readable(who).filter(post => not post.is_answered)
   others = @mates(who).filter(mate => mate != who)
   others.sorted_by(mate => not open.any(post => post.author == mate))
 }
@@ -106,16 +117,20 @@ test "the server agrees with a plain model" (actions: Actions) with scenarios {
           reply = users[who].api.post("/posts", saying("{step}"))
           expect (reply.status() == 201) == (model.circles[who] is not none)
           if reply.status() == 201 {
-            readers = Set.of(model.mates(who))
-            model.posts.push(Post { id: reply.text_at("id"), text: "{step}", author: who, readers })
+            were_there = Set.of(model.mates(who))
+            model.posts.push(Post {
+              id: reply.text_at("id"),
+              text: "{step}",
+              author: who,
+              were_there,
+            })
           }
         }
         :answer_newest(who) => {
           mates = model.mates(who)
           edit post = model.posts.last() else continue
           is_taken = users[who].try_replying(post.id).status() == 201
-          expect is_taken
-            == ((who == post.author or post.readers.has(who)) and mates.has(post.author))
+          expect is_taken == (post.were_there.has(who) and mates.has(post.author))
           if is_taken and who != post.author {
             post.is_answered = true
             model.queue = model.queue.filter(other => other != post.author) + [post.author]

@@ -117,7 +117,7 @@ test "a plan moves someone whom nobody answers, unless a bond forms first" with 
     id = tess.ask_for_plan()
     if each(true, false) {
       expect tess.try_approving(id).status() == 200
-      expect tess.outline() == "ann bo cy, di ed flo gus /" and di.reads() == ""
+      expect tess.outline() == "ann bo cy, di ed flo gus /" and di.reads() == "anyone? hello?"
     } else {
       for post in ignored {
         ann.reply(post)

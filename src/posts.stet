@@ -1,4 +1,5 @@
 // The updates that clients post to their circles.
+import codec
 import error
 import json { Json }
 import server/http { Created, Reply, Request, Response, SignedIn }
@@ -7,6 +8,7 @@ import ./access { AsClient }
 import ./message { Message, MessageText }
 import ./people { Named }
 import ./state { database, State }
+import ./timeline
 
 const max_daily_posts = 20
 
@@ -66,15 +68,19 @@ fn list(caller: SignedIn<Text>, request: Request, paging: Paging) -> PostsView {
 // The newest come first.
 pub fn page_view(state: State, user: Str, paging: Paging) -> PostsView {
   me = access.active_client(state, user)
-  seat = me.roster.seats.get(me.id) else return PostsView { posts: [], next: none }
-  page = state.posts
-    .all_by(it => it.audience)
-    .under((me.practice, seat.circle))
-    .from((me.practice, seat.circle, seat.since_version))
-    .reversed()
-    .page(paging.from, paging.limit, ((_, id), post) => view(state, me, id, post))
+  ids = timeline.newest(state, me, cursor_in(paging), paging.limit + 1)
+  posts = ids.first_items(paging.limit).map(id => {
+    post = state.posts.get((me.practice, id)) else panic("a listed post is stored")
+    view(state, me, id, post) else panic("a listed post can be read")
+  })
 
-  PostsView { posts: page.items, next: page.next }
+  PostsView { next: if ids.size > posts.size { posts.last()?.id } else { none }, posts }
+}
+
+// A cursor is the id of the last page's last post. Anything else gets the first page, as it does in
+// the lists that the store pages.
+fn cursor_in(paging: Paging) -> Text? {
+  if codec.from_hex(paging.from)?.size == 16 { paging.from } else { none }
 }
 
 fn list_own(caller: SignedIn<Text>, request: Request, paging: Paging) -> PostsView {

@@ -1,5 +1,5 @@
 import tasks
-import server/scenarios { day, move_clock }
+import server/scenarios { becomes_true, day, kill, move_clock, start, stored_rows }
 import ./scenes { listed, new_trainer, refusal, saying, with_server }
 
 test "a post is read by its circle, and by nobody else" with scenarios {
@@ -46,7 +46,7 @@ test "someone who comes back doesn't read what was said while they were away" wi
     _ = bo.post("without")
     tess.move([ann], 1)
     _ = bo.post("again")
-    expect ann.reads() == "again"
+    expect ann.reads() == "again with"
   })
 }
 
@@ -123,5 +123,79 @@ test "an inactive client reads only their own posts, and replies to none" with s
     expect c.thread(p2) == "" and [p1, "missing"].all(id => c.thread(id) == "403 inactive")
     expect ["/posts", "/feed"].all(path => refusal(c.api.get(path)) == "403 inactive")
     expect refusal(c.try_replying(p2)) == "403 inactive"
+  })
+}
+
+test "someone who is moved keeps her own posts, and takes none to her new circle" with scenarios {
+  with_server(() => {
+    tess = new_trainer("tess")
+    [a, b, c, _] = tess.new_circle(1, "a b c d") else panic("there are four")
+    e = tess.new_circle(2, "e f g")[0]
+    p1 = a.post("P1")
+    b.reply(p1, "R1")
+    p2 = b.post("P2")
+    tess.move([a], 2)
+    _ = (a.post("P3"), e.post("P4"))
+    for _ in 0..2 {
+      expect a.pages("/me/posts", 1) == "P3 | P1" and a.thread(p1) == "R1"
+      expect a.reads() == "P4 P3 P1" and a.pages("/posts", 1) == "P4 | P3 | P1"
+      expect a.thread(p2) == "404 not_found" and e.thread(p1) == "404 not_found"
+      expect c.thread(p1) == "R1" and refusal(c.try_replying(p1)) == "409 author_left"
+      kill()
+      start([])
+    }
+  })
+}
+
+test "a circle that closed has its conversation back when it's put together again" with scenarios {
+  with_server(() => {
+    tess = new_trainer("tess")
+    [a, b, c] = tess.new_circle(1, "a b c") else panic("there are three")
+    d = tess.new_client("d")
+    p1 = a.post("P1")
+    c.reply(p1, "R1")
+    _ = c.post("P2")
+    tess.set_active(c, false)
+    expect a.reads() == "P1" and a.thread(p1) == "R1" and b.reads() == "" and c.journal() == "P2"
+    expect refusal(a.try_replying(p1)) == "409 unplaced"
+
+    tess.set_active(c, true)
+    tess.move([a, b, c, d], 7)
+    expect [a, b, c].all(mate => mate.reads() == "P2 P1" and mate.thread(p1) == "R1")
+    expect d.reads() == ""
+  })
+}
+
+test "coming back to a circle's number brings back no post of someone who isn't there"
+    with scenarios {
+  with_server(() => {
+    tess = new_trainer("tess")
+    [a, b, c] = tess.new_circle(1, "a b c") else panic("there are three")
+    d = tess.new_client("d")
+    p1 = a.post("P1")
+    b.reply(p1, "R1")
+    tess.move([a, b, c], none)
+    tess.move([b, c, d], 1)
+    expect [b, c, d].all(it => it.thread(p1) == "404 not_found") and a.thread(p1) == "R1"
+    tess.dismiss(b)
+    expect becomes_true(1m, () => a.api.get("/me/posts").int_at("posts.0.reply_count") == 0)
+    expect a.journal() == "P1"
+  })
+}
+
+test "a list goes on from an erased post, and starts again from a cursor that isn't one"
+    with scenarios {
+  with_server(() => {
+    tess = new_trainer("tess")
+    circle = tess.new_circle(1, "a b c d")
+    [a, b, c, _] = circle else panic("there are four")
+    _ = (a.post("P1"), b.post("P2"), c.post("P3"), b.post("P4"))
+    tess.move(circle, 2)
+    next = a.api.get("/posts?limit=2").text_at("next")
+    tess.dismiss(c)
+    expect becomes_true(1m, () => stored_rows("posts").size == 3)
+    expect listed(a.api.get("/posts?from={next}"), "posts", "text") == "P2 P1"
+    expect listed(a.api.get("/posts?from={each("0", "00", "nonsense")}"), "posts", "text")
+      == "P4 P2 P1"
   })
 }

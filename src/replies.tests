@@ -36,6 +36,22 @@ test "a post stays readable once its author has left, but takes no more replies"
   })
 }
 
+test "someone who comes back sees no reply from while they were away" with scenarios {
+  with_server(() => {
+    tess = new_trainer("tess")
+    [a, b, c, d] = tess.new_circle(1, "a b c d") else panic("there are four")
+    p1 = a.post("P1")
+    b.reply(p1, "R1")
+    tess.move([d], none)
+    c.reply(p1, "R2")
+    _ = a.post("P2")
+    tess.move([d], 1)
+    b.reply(p1, "R3")
+    expect d.reads() == "P1" and d.thread(p1) == "R1 R3" and a.thread(p1) == "R1 R2 R3"
+    expect d.pages("/posts/{p1}/replies", 1) == "R1 | R3"
+  })
+}
+
 test "an author's reply to an earlier post is for her present circle, if she has one"
     with scenarios {
   with_server(() => {

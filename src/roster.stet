@@ -15,6 +15,17 @@ pub data Seat { circle: CircleNumber, since_version: Size, joined_at: Moment }
 // and not a time, so that neither a tie nor a clock that's set back can let a newcomer in.
 pub data Audience { circle: CircleNumber, version: Size }
 
+// A client's time in one circle, from one version of the roster through another.
+pub data Stay { circle: CircleNumber, first: Size, last: Size }
+
+pub fn Seat.held_through(self, version: Size) -> Stay {
+  Stay { circle: @circle, first: @since_version, last: version }
+}
+
+pub fn Stay.covers(self, audience: Audience) -> Bool {
+  @circle == audience.circle and @first <= audience.version <= @last
+}
+
 // A client who is moved to no circle becomes unplaced.
 pub data Move { client: Text, to: CircleNumber? }
 
@@ -121,6 +132,16 @@ pub fn Roster.members(self, circle: CircleNumber) -> List<Text> {
   claim every client: Text { result.has(client) == (@circle_of(client) == circle) }
 
   @seats.keys().filter(client => @circle_of(client) == circle)
+}
+
+pub fn Roster.mates_of(self, client: Str) -> List<Text> {
+  claim every other: Text {
+    result.has(other)
+      == (other != client and @circle_of(client) is some(circle) and @circle_of(other) == circle)
+  }
+
+  circle = @circle_of(client) else return []
+  @members(circle).filter(other => other != client)
 }
 
 pub fn Roster.unplaced(self) -> List<Text> {

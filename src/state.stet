@@ -5,7 +5,7 @@ import ./activity
 import ./message { Message, PostReply }
 import ./plan { Plan }
 import ./profile { Profile }
-import ./roster { Roster, Seat }
+import ./roster { Roster, Seat, Stay }
 
 // One trainer's business. Its id is the trainer's own.
 pub data Practice { trainer_name: Text }
@@ -35,8 +35,13 @@ pub FriendIndexes is store.Indexes<(Text, Text), Friendship> {
   fn add_keys(edit self, key: (Text, Text), _row: Friendship) { @friend.add(key.1) }
 }
 
+// A practice or an author, and then a post's circle, version and id. The id lets a page start in
+// the middle of a version.
+pub type AudienceKey = (Text, Int, Int, Text)
+
 pub data PostIndexes {
-  audience: store.Index<(Text, Int, Int)>,  // practice, circle and version
+  audience: store.Index<AudienceKey>,
+  author_and_circle: store.Index<AudienceKey>,
   author: store.Index<(Text, Moment)>,
 
   // By author, and then by id. That's the order of writing, even if the clock has been set back.
@@ -44,8 +49,9 @@ pub data PostIndexes {
 }
 
 pub PostIndexes is store.Indexes<(Text, Text), Message> {
-  fn add_keys(edit self, _key: (Text, Text), post: Message) {
-    @audience.add((post.practice, post.audience.circle, post.audience.version))
+  fn add_keys(edit self, key: (Text, Text), post: Message) {
+    @audience.add((post.practice, post.audience.circle, post.audience.version, key.1))
+    @author_and_circle.add((post.author, post.audience.circle, post.audience.version, key.1))
     @author.add((post.author, post.at))
     @written_by.add(post.author)
   }
@@ -128,6 +134,15 @@ pub fn State.replace_roster(edit self, practice: Str, take later: Roster) {
   }
 
   @rosters.put(practice, Frozen.of(later))
+}
+
+// The latest comes first.
+pub fn State.past_stays(self, client: Str) -> List<Stay> {
+  @past_seats.all()
+    .under(client)
+    .reversed()
+    .to_list()
+    .map(((key, seat)) => seat.held_through(key.1))
 }
 
 pub fn State.client(self, id: Str) -> Client {
