@@ -1,3 +1,4 @@
+import tasks
 import server/scenarios { day, move_clock }
 import ./scenes { listed, new_trainer, refusal, with_server }
 
@@ -49,6 +50,25 @@ test "someone who comes back sees no reply from while they were away" with scena
     b.reply(p1, "R3")
     expect d.reads() == "P1" and d.thread(p1) == "R1 R3" and a.thread(p1) == "R1 R2 R3"
     expect d.pages("/posts/{p1}/replies", 1) == "R1 | R3"
+  })
+}
+
+test "a reply that races a move is written to one circle or the other" with scenarios {
+  with_server(() => {
+    tess = new_trainer("tess")
+    [a, b, c, ..] = tess.new_circle(1, "a b c d e") else panic("there are five")
+    _ = tess.new_circle(2, "f g h")
+    p1 = a.post("P1")
+    _ = simulate(only: [], () => {
+      tasks.all(() => b.reply(p1, "R1"), () => tess.move([a, b], 2), () => c.try_replying(p1, "R2"))
+    })
+
+    // C may have missed B's reply, and his own may have come too late. Nobody else misses any.
+    (whole, seen_by_c) = (a.thread(p1), c.thread(p1))
+    expect b.thread(p1) == whole
+    expect [("R1 R2", "R1 R2"), ("R2 R1", "R2 R1"), ("R2 R1", "R2"), ("R1", "R1"), ("R1", "")].any(
+      it => it.0 == whole and it.1 == seen_by_c
+    )
   })
 }
 
