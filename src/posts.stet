@@ -25,13 +25,21 @@ pub data PostView is Json { id: Text, author: Named, at: Moment, text: Text, rep
 // Returns none if the reader may not see this post.
 pub fn view(state: State, reader: AsClient, id: Str, post: Message) -> PostView? {
   text = try post.text_for(reader)
-  reply_count = replies_shown(state, reader, id)
+  reply_count = replies_shown(state, reader, id, post)
   PostView { id, author: people.named(state, post.author), at: post.at, text, reply_count }
 }
 
-fn replies_shown(state: State, reader: AsClient, post: Str) -> Int {
+fn replies_shown(state: State, reader: AsClient, id: Str, post: Message) -> Int {
+  // Usually none is hidden, and then they needn't be read. Each was written to the circle that the
+  // post's author was in.
+  was_with_author = post.author == reader.id
+    or (post.author_has_stayed(reader.roster)
+      and reader.roster.has_stayed_since(reader.id, post.audience))
+  replies = state.replies.all().under((reader.practice, id))
+  if was_with_author and reader.roster.avoided_by(reader.id).is_empty() { return replies.count() }
+
   var count = 0
-  for row in state.replies.all().under((reader.practice, post)) {
+  for row in replies {
     if row.read(reply => reply.is_for(reader)) { count += 1 }
   }
 
