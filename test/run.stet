@@ -11,6 +11,8 @@ data Circles is Json { circles: List<Circle>, unplaced: List<Named> }
 data Post is Json { text: Text, reply_count: Int }
 data Entry is Json { member: Named, posts: List<Post> }
 data Feed is Json { entries: List<Entry> }
+data Page is Json { posts: List<Post>, next: Text? }
+data Move is Json { client: Text, to: Int }
 data Tally is Json { posts: Int, answered: Int }
 data Report is Json { clients: List<Tally> }
 
@@ -19,6 +21,7 @@ const circle_size = 12
 const daily_posts = 20
 const longest_message = 2_000
 const callers_at_once = 4
+const move_count = 100
 
 fn fill_practice(trainer: web.Client) -> List<Account> {
   clients = tasks
@@ -44,6 +47,16 @@ fn chat(members: [Account]) {
   })
 
   _ = api_for(members[1]).post_json<Created>("/posts/{posts[0][daily_posts - 1]}/replies", message)
+}
+
+// How many posts a list has, read in the largest pages.
+fn size_of(client: Account, path: Url) -> Int {
+  var size = 0, from = ""
+  loop {
+    page = api_for(client).get_json<Page>("{path}?limit=200&from={from}")
+    size += page.posts.size
+    from = page.next else return size
+  }
 }
 
 fn main() {
@@ -77,5 +90,18 @@ fn main() {
   if feed.any(entry => entry.posts.size != daily_posts) { panic("a post is lost") }
   tallies = trainer.get_json<Report>("/activity").clients
   if tallies.sum(tally => tally.answered) != 1 { panic("one post was answered") }
+
+  // Their conversation survives any number of moves.
+  for to in 1_000..1_000 + move_count {
+    moves = members.map(member => Move { client: member.id, to })
+    _ = trainer.post_json<Circles>("/moves", json.object().put("moves", moves).finish())
+  }
+
+  if api_for(members[1]).get_json<Feed>("/feed").entries != feed
+      or size_of(members[1], "/posts") != members.size * daily_posts
+      or size_of(members[1], "/me/posts") != daily_posts {
+    panic("a move has lost a post")
+  }
+
   if exec.stop(server, :term, 10s) is not :exited(0) { panic("the server didn't stop cleanly") }
 }
