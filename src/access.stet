@@ -2,6 +2,7 @@
 // so it can't be led to another practice's rows.
 import error
 import server/saved_state { Tx }
+import ./history
 import ./message { Message }
 import ./roster { Audience, Roster, Stay }
 import ./state { State }
@@ -22,6 +23,7 @@ pub check AsClient {
   pub readonly id: Text,
   pub readonly practice: Text,
   pub readonly roster: Frozen<Roster>,  // as it was when the check was made
+  pub readonly avoided: List<Text>,     // whom they've asked to be kept apart from
   pub readonly past_stays: List<Stay>,  // the latest first
 }
 
@@ -30,14 +32,20 @@ pub fn client(state: State, user: Str) -> AsClient {
     result.id == user
       and state.clients.row(user)?.practice == result.practice
       and identical(state.rosters.row(result.practice), some(result.roster))
+      and result.avoided == result.roster.avoided_by(user)
+      and every audience: Audience {
+        result.was_there(audience) == history.was_there(state, user, audience)
+      }
   }
 
   row = state.clients.get(user)
     else fail error.forbidden("only a client may do this", code: "not_client")
+  roster = state.roster(row.practice)
   AsClient {
     id: user,
     practice: row.practice,
-    roster: state.roster(row.practice),
+    avoided: roster.avoided_by(user),
+    roster,
     past_stays: state.past_stays(user),
   }
 }

@@ -5,10 +5,11 @@ import server/http { Request, SignedIn }
 import server/verbs { Verbs }
 import ./access { AsClient }
 import ./activity
+import ./history
 import ./message { PostReply }
 import ./people { Named }
 import ./posts { PostView }
-import ./roster { Roster }
+import ./roster { Audience }
 import ./state { database, State }
 import ./timeline
 
@@ -72,7 +73,11 @@ spec fn is_readable(state: State, reader: Text, key: (Text, Text)) -> Bool {
   state.posts.row(key) is some(post)
     and state.clients.row(reader)?.practice == post.practice
     and state.rosters.row(post.practice) is some(roster)
-    and roster.has_stayed_since(reader, post.audience)
+    and (post.author == reader
+      or (history.was_there(state, reader, post.audience)
+        and (roster.has_stayed_since(reader, post.audience)
+          or roster.are_together(reader, post.author))
+        and not roster.avoids(reader, post.author)))
 }
 
 // Whether it's the author's post, is under seven days old, the reader may reply to it, and nobody
@@ -88,7 +93,7 @@ spec fn is_waiting(
     and state.posts.row(key) is some(post)
     and post.author == author
     and post.at > now - 168h
-    and state.rosters.row(post.practice)?.has_stayed_since(author, post.audience) == true
+    and state.rosters.row(post.practice)?.are_together(reader, author) == true
     and not has_answer(state, key)
 }
 
@@ -107,18 +112,26 @@ spec fn is_truthful(state: State, reader: Text, entry: Entry, now: Moment) -> Bo
     and (not entry.waiting or any key, _ in state.posts.contents() {
       is_waiting(state, reader, entry.member.id, key, now) and entry.posts.any(it => it.id == key.1)
     })
-    and every shown in entry.posts {
-      any key, _ in state.posts.contents() { key.1 == shown.id and is_readable(state, reader, key) }
-    }
+    and are_readable(state, reader, entry.posts)
+}
+
+spec fn are_readable(state: State, reader: Text, shown: [PostView]) -> Bool {
+  every it in shown {
+    any key, _ in state.posts.contents() { key.1 == it.id and is_readable(state, reader, key) }
+  }
 }
 
 spec fn is_current(state: State, reader: AsClient) -> Bool {
   state.clients.row(reader.id)?.practice == reader.practice
     and identical(state.rosters.row(reader.practice), some(reader.roster))
+    and reader.avoided == reader.roster.avoided_by(reader.id)
+    and every audience: Audience {
+      reader.was_there(audience) == history.was_there(state, reader.id, audience)
+    }
 }
 
 fn entry_for(state: State, reader: AsClient, author: Str, now: Moment) -> Entry {
-  proved require is_current(state, reader)
+  proved require is_current(state, reader) and reader.roster.are_together(reader.id, author)
   claim result.member.id == author and is_truthful(state, reader.id, result, now)
 
   var shown = latest_posts(state, reader, author, now)
@@ -134,7 +147,7 @@ fn entry_for(state: State, reader: AsClient, author: Str, now: Moment) -> Entry 
 }
 
 fn waiting_posts(state: State, reader: AsClient, author: Str, now: Moment) -> List<(Text, Text)> {
-  proved require is_current(state, reader)
+  proved require is_current(state, reader) and reader.roster.are_together(reader.id, author)
   claim every key: (Text, Text) {
     result.has(key) == is_waiting(state, reader.id, author, key, now)
   }
@@ -209,17 +222,20 @@ fn waiting_since(state: State, client: Str) -> Moment {
 // are none, it's the last one, so that there's still something to answer.
 fn latest_posts(state: State, reader: AsClient, author: Str, now: Moment) -> List<PostView> {
   proved require is_current(state, reader)
-  claim every it in result {
-    any key, _ in state.posts.contents() { key.1 == it.id and is_readable(state, reader.id, key) }
-  }
+  claim are_readable(state, reader.id, result)
 
   var shown = List<PostView>()
   seat = reader.roster.seats.get(reader.id) else panic("someone with a mate has a seat")
   for stay in [seat.held_through(reader.roster.version)] + reader.past_stays {
+    invariant are_readable(state, reader.id, shown)
+
     for row in timeline.written_during(state, author, stay) {
+      invariant are_readable(state, reader.id, shown)
+
       post = row.value()
       if post.at <= now - 24h and not shown.is_empty() { return shown }
       shown.push(posts.view(state, reader, row.key().1, post) else panic("they were there for it"))
+      prove is_readable(state, reader.id, row.key())
     }
   }
 

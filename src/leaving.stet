@@ -73,8 +73,12 @@ fn erase_batch(edit state: State, id: Str) -> Bool {
   // Replies go before posts, so that none is ever left without its post.
   if state.replies.remove_range_by(it => it.author, :under(id), rows_per_batch).size > 0
       or state.replies.remove_range_by(it => it.recipient, :under(id), rows_per_batch).size > 0
-      or state.posts.remove_range_by(it => it.author, :under(id), rows_per_batch).size > 0
-      or state.past_seats.remove_range(:under(id), rows_per_batch).size > 0 {
+      or state.posts.remove_range_by(it => it.author, :under(id), rows_per_batch).size > 0 {
+    return true
+  }
+
+  if state.past_seats.count_under(id) > 0 {
+    _ = state.past_seats.remove_range(:under(id), rows_per_batch)
     return true
   }
 

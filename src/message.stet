@@ -29,7 +29,7 @@ pub fn Message.text_for(self, reader: AsClient) -> Text? {
         or (reader.was_there(@audience)
           and (reader.roster.has_stayed_since(reader.id, @audience)
             or reader.roster.are_together(reader.id, @author))
-          and not reader.roster.avoids(reader.id, @author))))
+          and not reader.avoided.has(@author))))
 
   if @is_post_for(reader) { @text } else { none }
 }
@@ -43,8 +43,7 @@ pub fn Message.is_post_for(self, reader: AsClient) -> Bool {
 
 // A request to be kept apart hides the other person's messages, and only from its asker.
 fn Message.is_open_to(self, reader: AsClient) -> Bool {
-  reader.practice == @practice
-    and (@author == reader.id or not reader.roster.avoids(reader.id, @author))
+  reader.practice == @practice and (@author == reader.id or not reader.avoided.has(@author))
 }
 
 // Whether its author hasn't left that circle since.
@@ -63,7 +62,7 @@ pub fn PostReply.text_for(self, reader: AsClient) -> Text? {
   claim (result is not none)
     == (reader.practice == @message.practice
       and (@to == reader.id or reader.was_there(@message.audience))
-      and (@message.author == reader.id or not reader.roster.avoids(reader.id, @message.author)))
+      and (@message.author == reader.id or not reader.avoided.has(@message.author)))
 
   if @is_for(reader) { @message.text } else { none }
 }

@@ -5,6 +5,7 @@ import json { Json }
 import server/http { Created, Reply, Request, Response, SignedIn }
 import server/verbs { Verbs }
 import ./access { AsClient }
+import ./history
 import ./message { Message, MessageText }
 import ./people { Named }
 import ./state { database, State }
@@ -36,7 +37,7 @@ fn replies_shown(state: State, reader: AsClient, id: Str, post: Message) -> Int 
     or (post.author_has_stayed(reader.roster)
       and reader.roster.has_stayed_since(reader.id, post.audience))
   replies = state.replies.all().under((reader.practice, id))
-  if was_with_author and reader.roster.avoided_by(reader.id).is_empty() { return replies.count() }
+  if was_with_author and reader.avoided.is_empty() { return replies.count() }
 
   var count = 0
   for row in replies {
@@ -111,6 +112,24 @@ fn show(caller: SignedIn<Text>, request: Request, id: Str) -> PostView {
 }
 
 pub fn one_view(state: State, user: Str, id: Str) -> PostView {
+  // Nobody reads another's post unless they were there for it.
+  claim if succeeds {
+    state.clients.row(user) is some(client)
+      and state.posts.row((client.practice, id)) is some(post)
+      and (post.author == user or history.was_there(state, user, post.audience))
+  }
+
+  // An author always reads it, and so does a circle mate who was there.
+  claim if state.clients.row(user) is some(client)
+      and state.rosters.row(client.practice) is some(roster)
+      and state.posts.row((client.practice, id)) is some(post)
+      and post.practice == client.practice
+      and (post.author == user
+        or (roster.are_together(user, post.author)
+          and history.was_there(state, user, post.audience))) {
+    succeeds
+  }
+
   me = access.client(state, user)
   error.found(view(state, me, id, me.post(state, id)))
 }

@@ -11,7 +11,7 @@ pub data Limits is Json { min: CircleSize, max: CircleSize } where min <= max
 
 pub data Seat { circle: CircleNumber, since_version: Size, joined_at: Moment }
 
-// Whom a post is for: those who were in the circle at that version of the roster. It's a version
+// Whom a message is for: those who were in the circle at that version of the roster. It's a version
 // and not a time, so that neither a tie nor a clock that's set back can let a newcomer in.
 pub data Audience { circle: CircleNumber, version: Size }
 
@@ -178,7 +178,7 @@ pub fn Roster.audience_of(self, author: Str) -> Audience? {
   claim (result is none) == (@circle_of(author) is none)
   claim if result is some(audience) { audience.version <= @version }
 
-  // At first, a post can be read by its author's circle mates, and by nobody else.
+  // At first, those who have stayed since are the author's circle mates, and nobody else.
   claim if result is some(audience) {
     every reader: Text {
       @has_stayed_since(reader, audience) == (@circle_of(reader) == @circle_of(author))
@@ -188,6 +188,7 @@ pub fn Roster.audience_of(self, author: Str) -> Audience? {
   Audience { circle: try @circle_of(author), version: @version }
 }
 
+// Whether the reader was in that circle then, and hasn't left it since.
 pub fn Roster.has_stayed_since(self, reader: Str, audience: Audience) -> Bool {
   @seats.get(reader) is some(seat)
     and seat.circle == audience.circle
@@ -201,7 +202,8 @@ pub fn Roster.follows(self, before: Roster) -> Bool {
   })
 }
 
-// No change lets anyone read a post that they couldn't read before it.
+// No change gives anyone a seat from before a post. history.stet goes on to the seats that have
+// ended.
 pub proof fn moving_exposes_nothing(before: Roster, after: Roster, reader: Str, post: Audience) {
   require after.follows(before) and post.version <= before.version
   claim if after.has_stayed_since(reader, post) { before.has_stayed_since(reader, post) }

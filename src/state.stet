@@ -2,10 +2,11 @@
 import server/saved_state { Tx }
 import server/store
 import ./activity
+import ./history
 import ./message { Message, PostReply }
 import ./plan { Plan }
 import ./profile { Profile }
-import ./roster { Roster, Seat, Stay }
+import ./roster { Audience, Roster, Seat, Stay }
 
 // One trainer's business. Its id is the trainer's own.
 pub data Practice { trainer_name: Text }
@@ -126,18 +127,47 @@ pub fn State.edit_roster<E>(edit self, practice: Str, change: fn(edit Roster) fa
   @replace_roster(practice, roster)
 }
 
-// Keeps each seat that this ends, since those say who was there for a post or a reply.
 pub fn State.replace_roster(edit self, practice: Str, take later: Roster) {
   earlier = @roster(practice)
-  for client, seat in earlier.seats {
-    if later.seats.get(client) != seat { @past_seats.insert((client, earlier.version), seat) }
+  if later.version > earlier.version { keep_ended_seats(edit @past_seats, earlier, later) }
+  @rosters.put(practice, Frozen.of(later))
+}
+
+// They say who was there for a post or a reply.
+fn keep_ended_seats(edit past: store.Table<(Text, Size), Seat>, earlier: Roster, later: Roster) {
+  claim every key: (Text, Size) {
+    if has_ended(earlier, later, key) {
+      (old past).row(key) is none and past.row(key) == earlier.seats.get(key.0)
+    } else {
+      past.row(key) == (old past).row(key)
+    }
   }
 
-  @rosters.put(practice, Frozen.of(later))
+  for client, seat in earlier.seats {
+    invariant every key: (Text, Size) {
+      if has_ended(earlier, later, key) and not _rest.has(key.0) {
+        (old past).row(key) is none and past.row(key) == earlier.seats.get(key.0)
+      } else {
+        past.row(key) == (old past).row(key)
+      }
+    }
+
+    if later.seats.get(client) != seat { past.insert((client, earlier.version), seat) }
+  }
+}
+
+spec fn has_ended(earlier: Roster, later: Roster, key: (Text, Size)) -> Bool {
+  key.1 == earlier.version
+    and earlier.seats.get(key.0) is some(seat)
+    and later.seats.get(key.0) != seat
 }
 
 // The latest comes first.
 pub fn State.past_stays(self, client: Str) -> List<Stay> {
+  claim every audience: Audience {
+    result.any(stay => stay.covers(audience)) == history.had_seat(self, client, audience)
+  }
+
   @past_seats.all()
     .under(client)
     .reversed()
@@ -177,6 +207,8 @@ pub fn State.namesakes_of(self, tx: Tx, practice: Str, id: Str) -> List<Text> {
 
 // The requests about their namesakes pass to the new client.
 pub fn State.add_client(edit self, id: Str, client: Client, namesakes: [Text]) {
+  require @past_seats.keys_in(:under(id)).is_empty()
+  claim every key, _ in (old @past_seats).contents() { key.0 != id }
   claim if (old self).has_sound_rosters() { @has_sound_rosters() }
   claim @clients.row(id) is not none and (old @clients).row(id) is none
   claim @rosters.differs_only_at(old @rosters, client.practice)
@@ -382,11 +414,11 @@ pub State is saved_state.Stored {
     kept_seats_are_dated = tx.keeps_rule("a move exposes no earlier post", seats_are_dated)
     proved require kept_seats_are_dated
 
-    // A past seat is one that has just ended. It goes only as its client's rows are erased.
+    // A past seat is one that has just ended. It goes only once its client's account has.
     past_seats_are_true = past_seats.all_changes(
       before.past_seats,
       ((client, version), was, now) => {
-        seat = now else return client == user
+        seat = now else return client == user and tx.members.get(user) is none
         was is none
           and home is some(practice)
           and before.rosters.get(practice) is some(earlier)
@@ -445,6 +477,9 @@ pub State is saved_state.Stored {
     if not tx.skips_proof {
       proved require if before.has_sound_rosters() { after.has_sound_rosters() }
       proved require if before.has_sound_rosters() { requests_stand }
+      proved require history.adds_only_ended_seats(before, after)
+      proved require history.tracks_seats(before, after)
+      proved require history.keeps_clients_at_home(before, after)
 
       proved require every practice, saved in plans.contents() {
         if saved.decision is :approved and before.plans.row(practice) != saved {
