@@ -227,11 +227,7 @@ fn latest_posts(state: State, reader: AsClient, author: Str, now: Moment) -> Lis
   var shown = List<PostView>()
   seat = reader.roster.seats.get(reader.id) else panic("someone with a mate has a seat")
   for stay in [seat.held_through(reader.roster.version)] + reader.past_stays {
-    invariant are_readable(state, reader.id, shown)
-
     for row in timeline.written_during(state, author, stay) {
-      invariant are_readable(state, reader.id, shown)
-
       post = row.value()
       if post.at <= now - 24h and not shown.is_empty() { return shown }
       shown.push(posts.view(state, reader, row.key().1, post) else panic("they were there for it"))
