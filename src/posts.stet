@@ -12,6 +12,7 @@ import ./state { database, State }
 import ./timeline
 
 const max_daily_posts = 20
+const max_page_bytes = 1_000_000  // of text, which is about where the store ends its own pages
 
 pub fn add_routes(edit router: http.Router<Text>) {
   router.write("POST /posts", create)
@@ -78,12 +79,25 @@ fn list(caller: SignedIn<Text>, request: Request, paging: Paging) -> PostsView {
 pub fn page_view(state: State, user: Str, paging: Paging) -> PostsView {
   me = access.active_client(state, user)
   ids = timeline.newest(state, me, cursor_in(paging), paging.limit + 1)
-  posts = ids.first_items(paging.limit).map(id => {
+  found = ids.first_items(paging.limit).map(id => {
     post = state.posts.get((me.practice, id)) else panic("a listed post is stored")
     view(state, me, id, post) else panic("a listed post can be read")
   })
 
-  PostsView { next: if ids.size > posts.size { posts.last()?.id } else { none }, posts }
+  page_of(found, has_more: ids.size > paging.limit)
+}
+
+// A page of long posts ends early.
+fn page_of(take posts: List<PostView>, has_more: Bool) -> PostsView {
+  var bytes = 0
+  for at, post in posts {
+    bytes += post.text.size
+    if bytes > max_page_bytes {
+      return PostsView { posts: posts[..at], next: posts[at - 1].id }
+    }
+  }
+
+  PostsView { next: if has_more { posts.last()?.id } else { none }, posts }
 }
 
 // A cursor is the id of the last page's last post. Anything else gets the first page, as it does in

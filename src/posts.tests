@@ -199,3 +199,18 @@ test "a list goes on from an erased post, and starts again from a cursor that is
       == "P4 P2 P1"
   })
 }
+
+test "a page of long posts ends at about a megabyte, and the next has the rest" with scenarios {
+  with_server(() => {
+    circle = new_trainer("tess").new_circle(1, "a b c d e f")
+    for i in 0..130 {
+      if i == 120 { move_clock(day) }
+      _ = circle[i % 6].post("🏃".repeat(2_000))
+    }
+
+    first = circle[0].api.get("/posts?limit=200")
+    rest = circle[0].api.get("/posts?limit=200&from={first.text_at("next")}")
+    expect first.int_at("posts.size") == 125
+    expect rest.int_at("posts.size") == 5 and rest.json_at("next") == "null"
+  })
+}
