@@ -18,6 +18,9 @@ None.
    someone I've asked to be kept apart from or whose account is deleted.
 10. My circle mates and I can read and answer each other's posts from any time when we shared a circle,
     except those lost before the upgrade that added the journal.
+11. When I come back from a break, I'm never put anywhere but my old circle, and never among strangers
+    only.
+12. My coming back changes nobody else's seat.
 
 ## Other rules
 Circles
@@ -25,6 +28,20 @@ Circles
 - A circle that someone's leaving makes too small closes, and the rest are listed as unplaced.
 - The trainer sees counts, and never the posts.
 - Active clients see the names of their trainer's other active clients.
+
+Breaks
+- A client's *old circle* is the one that they were in when the trainer last made them inactive. It goes
+  by its number, and is still theirs while it has someone who was in it with them at that moment, even
+  one who has been away in between. A new account under an old mate's name is a stranger.
+- Making them active puts them back in it, and is the trainer's approval. It counts as joining, so they
+  don't read what was written while they were away.
+- They come back as unplaced if they have no old circle, if it's full by the present limits, or if a
+  request to be kept apart, made by either side, stands between them and someone in it. Nobody is moved
+  to make way, no seat is held for them, and they aren't put back later.
+- No client is told why someone came back as unplaced. One who knows that the old circle had room may
+  guess that there's a request.
+- Making an inactive client inactive changes nothing, and nor does making an active one active.
+- Someone whose break began before the upgrade that added this has no old circle.
 
 Who reads what
 - A post or a reply is written to its writer's circle of that moment. A client *was there* for it if
@@ -100,7 +117,7 @@ Accounts
   circle. A client who forgets theirs has to be deleted and invited again.
 - An invitation works once, for seven days.
 - Only the trainer makes a client inactive or active. An inactive client writes no posts or replies,
-  but can still manage their own profile and lists. They come back as unplaced.
+  but can still manage their own profile and lists.
 - Deleting a client unseats them at once. Their posts, the replies to those and their own replies
   are erased moments later, but their id gets 404 at once, except to withdraw a request about them.
   A trainer can delete their own account once they have no clients.
