@@ -88,6 +88,10 @@ pub type State {
   // unindexed.
   pub past_seats: store.Table<(Text, Size), Seat> = store.Table(),
 
+  // By inactive client: the circle that they left, and the roster's last version that had them. As
+  // for a post, the seats then say who was with them, so this row is small and names nobody else.
+  pub breaks: store.Table<Text, Audience> = store.Table(),
+
   // By the hash of the code.
   pub invitations: store.Table<Text, Invitation, store.InMemory, InvitationIndexes> = store.Table(),
 
@@ -225,17 +229,28 @@ pub fn State.add_client(edit self, id: Str, client: Client, namesakes: [Text]) {
   @drop_unneeded_names(client.practice, namesakes)
 }
 
-pub fn State.set_active(edit self, id: Str, is_active: Bool) {
+// Only a client who has a seat gets a row, so doing this again changes nothing.
+pub fn State.begin_break(edit self, id: Str) {
   claim if (old self).has_sound_rosters() { @has_sound_rosters() }
 
-  @edit_roster(@client(id).practice, roster => {
-    if is_active { roster.activate(id) } else { roster.deactivate(id) }
-  })
+  practice = @client(id).practice
+  if @roster(practice).audience_of(id) is some(left) { @breaks.put(id, left) }
+  @edit_roster(practice, roster => roster.deactivate(id))
+}
+
+pub fn State.end_break(edit self, id: Str) {
+  claim if (old self).has_sound_rosters() { @has_sound_rosters() }
+
+  @edit_roster(@client(id).practice, roster => roster.activate(id))
+  @breaks.remove(id)
 }
 
 // For the change that deletes a client's account, and so frees their name.
 pub fn State.retire_client(edit self, id: Str) {
-  @set_active(id, false)
+  claim if (old self).has_sound_rosters() { @has_sound_rosters() }
+
+  @edit_roster(@client(id).practice, roster => roster.deactivate(id))
+  @breaks.remove(id)
   @keep_name_if_needed(id)
 }
 
@@ -333,6 +348,7 @@ pub State is saved_state.Stored {
       practices,
       rosters,
       past_seats,
+      breaks,
       invitations,
       clients,
       former_clients,
@@ -348,6 +364,7 @@ pub State is saved_state.Stored {
 
     stays_home = practices.all_changes(before.practices, (id, _, _) => id == user)
       and rosters.all_changes(before.rosters, (id, _, _) => id == home)
+      and breaks.all_changes(before.breaks, (id, _, _) => before.practice_of(id) == home)
       and invitations.all_old_rows(before.invitations, row => row.practice == home)
       and invitations.all_new_values(before.invitations, row => row.practice, id => id == user)
       and clients.all_old_rows(before.clients, row => row.practice == home)
@@ -440,6 +457,15 @@ pub State is saved_state.Stored {
     })
 
     tx.guard_rule("a seat that ends is kept", ended_seats_are_kept)
+
+    breaks_are_true = breaks.all_changes(before.breaks, (id, _, now) => {
+      left = now else return true
+      practice = before.clients.get(id)?.practice else return false
+      before.rosters.get(practice)?.audience_of(id) == left
+        and rosters.get(practice)?.active.has(id) == false
+    })
+
+    tx.guard_rule("a break names the circle that its client has just left", breaks_are_true)
 
     posts_are_addressed = posts.all_changes(before.posts, ((practice, _), was, now) => {
       post = now else return true

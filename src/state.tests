@@ -112,7 +112,7 @@ test "each seat of a circle that closes is kept" {
   state.edit_roster("tess", it => it.keep_apart("ann", "bo"))
   expect state.past_seats.all().keys() == [("ann", 1), ("bo", 1), ("cy", 1)]
   expect not is_allowed("tess", it => {
-    it.set_active("ann", false)
+    it.begin_break("ann")
     it.past_seats.remove(("bo", 1))
   })
 }
@@ -123,7 +123,7 @@ test "a past seat is one that its client has just left" {
   is_true = client == "ann" and circle == 1 and version == 1 and seat.since_version == 1
   expect not is_allowed("tess", state => state.past_seats.put((client, version), seat))
   expect is_true == is_allowed("tess", state => {
-    state.set_active("ann", false)
+    state.begin_break("ann")
     state.past_seats.put((client, version), seat)
   })
 }
@@ -131,11 +131,32 @@ test "a past seat is one that its client has just left" {
 test "nobody erases another's past seat" {
   user = each("ann", "bo", "tess")
   var before = sample(), tx = saved_state.fake_tx(user, now)
-  before.set_active("ann", false)
+  before.begin_break("ann")
   var after = copy before
   after.past_seats.remove(("ann", 1))
   saved_state.run_rules(before, after, edit tx)
   expect (tx.broken_rule is none) == (user == "ann")
+}
+
+test "a break names the circle that its client has just left" {
+  (client, left) =
+    (each("ann", "bo", "di"), Audience { circle: each(1, 2), version: each(0, 1, 2) })
+  is_true = client == "ann" and left == Audience { circle: 1, version: 1 }
+  expect not is_allowed("tess", state => state.breaks.put(client, left))
+  expect is_true == is_allowed("tess", state => {
+    state.begin_break("ann")
+    state.breaks.put(client, left)
+  })
+}
+
+test "another practice can't erase a break" {
+  user = each("tess", "tom", "")
+  var before = sample(), tx = saved_state.fake_tx(user, now)
+  before.begin_break("ann")
+  var after = copy before
+  after.breaks.remove("ann")
+  saved_state.run_rules(before, after, edit tx)
+  expect (tx.broken_rule is none) == (user == "tess")
 }
 
 test "a post is for its author's present circle, and is never edited" {
