@@ -59,8 +59,8 @@ fn set_active(caller: SignedIn<Text>, request: Request, id: Str, wanted: Activat
   database.write(request, caller, (state, tx) => {
     me = access.trainer(state, tx.user_id)
     me.check_is_own_client(state, tx, id)
-    if wanted.active { state.end_break(id) } else { state.begin_break(id) }
-    tx.allow_when_full()  // The seats that end take a little room.
+    if wanted.active { state.end_break(id, tx.now) } else { state.begin_break(id) }
+    tx.allow_when_full()  // A break and its seats take a little room.
     http.json_of(200, view(state, state.roster(me.practice), id))
   })
 }

@@ -16,7 +16,7 @@ test "the trainer sees mutual friendships and requests to be kept apart" with sc
   })
 }
 
-test "an inactive client is in no list and reads nothing, and comes back unplaced" with scenarios {
+test "an inactive client is in no list and reads nothing, until they're back" with scenarios {
   with_server(() => {
     tess = new_trainer("tess")
     [ann, bo, ..] = tess.new_circle(1, "ann bo cy di") else panic("there are four")
@@ -30,7 +30,7 @@ test "an inactive client is in no list and reads nothing, and comes back unplace
     expect refusal(tess.try_moving([ann], 1)) == "409 not_active"
 
     tess.set_active(ann, true)
-    expect tess.outline() == "bo cy di / ann"
+    expect tess.outline() == "ann bo cy di /"
     expect new_trainer("tom").api.put("/clients/{ann.id}/active", `{"active":false}`).status()
       == 404
   })

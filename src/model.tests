@@ -27,10 +27,12 @@ data Post {
   is_answered: Bool = false,
 }
 
+data Break { circle: Int?, mates: List<Int> }
+
 // Circles have two or three members.
 data Model {
   circles: List<Int?> = [1, 1, 1, 2, 2],
-  inactive: Set<Int> = Set(),
+  inactive: Map<Int, Break> = Map(),
   apart: Set<(Int, Int)> = Set(),
   posts: List<Post> = [],
   queue: List<Int> = [0, 1, 2, 3, 4],  // Whoever is answered goes to the back.
@@ -64,6 +66,17 @@ fn Model.move(edit self, people: [Int], to: Int?) -> Bool {
   if people.any(who => @inactive.has(who)) or not after.is_sound() { return false }
   self = after
   true
+}
+
+fn Model.pause(edit self, who: Int) {
+  if @inactive.has(who) { return }
+  @inactive[who] = Break { circle: @circles[who], mates: @mates(who) }
+  @take_out(who)
+}
+
+fn Model.resume(edit self, who: Int) {
+  Break { circle, mates } = @inactive.swap_remove(who) else return
+  if mates.any(mate => @circles[mate] == circle) { _ = @move([who], circle) }
 }
 
 fn Model.reads(self, who: Int, post: Post) -> Bool {
@@ -110,8 +123,7 @@ test "the server agrees with a plain model" (actions: Actions) with scenarios {
         }
         :set_active(who, is_active) => {
           tess.set_active(users[who], is_active)
-          if not is_active { model.take_out(who) }
-          if is_active { model.inactive.swap_remove(who) } else { model.inactive.add(who) }
+          if is_active { model.resume(who) } else { model.pause(who) }
         }
         :post(who) => {
           reply = users[who].api.post("/posts", saying("{step}"))

@@ -199,7 +199,7 @@ test "a plan takes someone who is unplaced back to a person they really answer" 
   })
 }
 
-test "someone who is back from a break returns to their bond, though others have joined"
+test "someone who is back from a break unplaced returns to their bond, though others have joined"
     with scenarios {
   with_server(() => {
     tess = new_trainer("tess")
@@ -210,6 +210,7 @@ test "someone who is back from a break returns to their bond, though others have
       flo.reply(ann.post("swam"))
     }
 
+    tess.move([flo], none)
     for is_active in [false, true] { tess.set_active(flo, is_active) }
     _ = new_clients(tess, "y z")
     expect tess.try_approving(tess.ask_for_plan()).status() == 200

@@ -97,5 +97,7 @@ test "answers count among active clients, placed or not, but a post stays answer
     expect answerers(tess) == "" and tallies(tess) == "1/1/0 0/0/0 0/0/0"
     tess.set_active(bo, true)
     expect answerers(tess) == "{bo.id} {ann.id}"
+    tess.move([bo], none)
+    expect answerers(tess) == "{bo.id} {ann.id}"
   })
 }

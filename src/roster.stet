@@ -232,6 +232,17 @@ pub fn Roster.activate(edit self, client: Str) {
   if not @apart.has(client) { @apart[client] = [] }
 }
 
+// A client who wasn't active joins the circle, unless it's full or has someone to be kept apart
+// from them. Then they're unplaced, and nobody is moved to make way.
+pub fn Roster.bring_back(edit self, client: Str, circle: CircleNumber?, now: Moment) {
+  if @active.has(client) { return }
+  @activate(client)
+  if circle is none { return }
+  @regroup([Move { client, to: circle }], now) catch refusal {
+    if refusal is :not_active { panic("they've just been made active") }
+  }
+}
+
 // For a new account. The requests about the deleted accounts that had its name are now about it.
 pub fn Roster.admit(edit self, client: Str, namesakes: [Text]) {
   require not @seats.has(client)

@@ -6,7 +6,7 @@ import ./history
 import ./message { Message, PostReply }
 import ./plan { Plan }
 import ./profile { Profile }
-import ./roster { Audience, Roster, Seat, Stay }
+import ./roster { Audience, CircleNumber, Roster, Seat, Stay }
 
 // One trainer's business. Its id is the trainer's own.
 pub data Practice { trainer_name: Text }
@@ -238,11 +238,24 @@ pub fn State.begin_break(edit self, id: Str) {
   @edit_roster(practice, roster => roster.deactivate(id))
 }
 
-pub fn State.end_break(edit self, id: Str) {
+// An active client has no break, so for them this changes nothing.
+pub fn State.end_break(edit self, id: Str, now: Moment) {
   claim if (old self).has_sound_rosters() { @has_sound_rosters() }
 
-  @edit_roster(@client(id).practice, roster => roster.activate(id))
+  (practice, old_circle) = (@client(id).practice, @old_circle_of(id))
+  @edit_roster(practice, roster => roster.bring_back(id, old_circle, now))
   @breaks.remove(id)
+}
+
+// The circle that a client left for their break, so long as it has someone who was with them then.
+fn State.old_circle_of(self, id: Str) -> CircleNumber? {
+  left = try @breaks.get(id)
+  roster = @roster(@client(id).practice)
+  has_old_mate = roster.members(left.circle).any(member => {
+    roster.has_stayed_since(member, left) or @past_stays(member).any(stay => stay.covers(left))
+  })
+
+  if has_old_mate { left.circle } else { none }
 }
 
 // For the change that deletes a client's account, and so frees their name.

@@ -65,3 +65,12 @@ test "others keep what they could read at the upgrade, and what they had lost st
   expect list(state, "a") == "P1:1" and thread(state, "a", "P1") == "R1"
   expect posts.one_view(state, "a", "P2") fails error.Error { status: 404, .. }
 }
+
+test "someone whose break began before breaks were kept comes back unplaced" {
+  var state = old_data()
+  move(edit state, "a", 1)
+  state.edit_roster("tess", it => it.deactivate("d"))  // That's all that those releases did.
+  if each(true, false) { state.begin_break("d") }
+  state.end_break("d", now)
+  expect state.roster("tess").unplaced() == ["d"] and state.roster("tess").members(1).size == 3
+}
