@@ -3,7 +3,7 @@ import error
 import exec
 import json { Json }
 import web
-import ./steps/built { Account, api_for, Created, join, Named, put, start }
+import ./steps/built { Account, api_for, Created, join, Named, put, set_active, start }
 
 data Move is Json { client: Text, to: Int }
 data Me is Json { apart: List<Named>, apart_former: List<Named> }
@@ -92,9 +92,17 @@ fn main() {
   talkers.fill_memory()
   seat(trainer, bystanders[circle_size..][..circle_size], first_circle: 2_000)
   talkers.fill_memory()
-  put(trainer, "/clients/{bystanders[circle_size].id}/active", `{"active":false}`)
+  _ = set_active(trainer, bystanders[circle_size], false)
   talkers.fill_memory()
   delete(trainer, "/clients/{bystanders[circle_size * 2].id}")
+
+  // Someone can come back from a break, whether or not their circle is still there.
+  put(trainer, "/limits", "\{\"min\":{circle_size - 1},\"max\":{circle_size}}")
+  _ = set_active(trainer, talkers.clients[0], false)
+  talkers.fill_memory()
+  if set_active(trainer, talkers.clients[0], true) != 1 { panic("they should be back") }
+  talkers.fill_memory()
+  if set_active(trainer, bystanders[circle_size], true) is not none { panic("that circle closed") }
 
   // However many requests there are already, there's room for one more.
   for asker in crowd {

@@ -4,7 +4,7 @@ import exec
 import json { Json }
 import tasks
 import web
-import ./steps/built { Account, api_for, Created, join, Named, put, start }
+import ./steps/built { Account, api_for, Created, join, Named, put, set_active, start }
 
 data Circle is Json { members: List<Named> }
 data Circles is Json { circles: List<Circle>, unplaced: List<Named> }
@@ -96,6 +96,10 @@ fn main() {
     moves = members.map(member => Move { client: member.id, to })
     _ = trainer.post_json<Circles>("/moves", json.object().put("moves", moves).finish())
   }
+
+  // It survives a break too, which ends where it began.
+  _ = set_active(trainer, members[1], false)
+  if set_active(trainer, members[1], true) != 999 + move_count { panic("they should be back") }
 
   if api_for(members[1]).get_json<Feed>("/feed").entries != feed
       or size_of(members[1], "/posts") != members.size * daily_posts

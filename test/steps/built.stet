@@ -8,6 +8,7 @@ import web
 pub data Account is Json { id: Text, token: Text }
 pub data Created is Json { id: Text }
 pub data Named is Json { id: Text }
+data Placement is Json { circle: Int? }
 data Invitation is Json { code: Text }
 
 // Starts the server, and waits until it says that it's ready.
@@ -41,4 +42,11 @@ pub fn join(trainer: web.Client, name: Str) -> Account {
   code = trainer.post_json<Invitation>("/invitations", "\{}").code
   form = json.object().put("code", code).put("name", name).put("password", "a long password")
   api_for(none).post_json<Account>("/join", form.finish())
+}
+
+// Returns the client's circle.
+pub fn set_active(trainer: web.Client, client: Account, is_active: Bool) -> Int? {
+  form = json.object().put("active", is_active).finish()
+  request = web.Request { method: "PUT", body: :json(form) }
+  json.decode<Placement>(trainer.request("/clients/{client.id}/active", request).body).circle
 }
