@@ -1,4 +1,5 @@
 // A client who comes back from a break goes back to their old circle.
+import tasks
 import time
 import server/scenarios { kill, move_clock, start, stored_rows }
 import ./scenes { listed, new_trainer, refusal, User, with_server }
@@ -179,5 +180,39 @@ test "a request to be kept apart leaves her unplaced, whoever made it" with scen
       asker.make_up(avoided)
       expect tess.resume(d) == "placed 1"
     }
+  })
+}
+
+test "a new account under an old mate's name is a stranger" with scenarios {
+  with_server(() => {
+    tess = new_trainer("tess")
+    [a, _, c] = tess.new_circle(1, "a b c") else panic("there are three")
+    tess.pause(c)
+    tess.dismiss(a)
+    _ = tess.new_circle(1, "a d e")
+    expect tess.resume(c) == "unplaced null"
+  })
+}
+
+test "of two who come back at once to the last seat, one gets it" with scenarios {
+  with_server(() => {
+    tess = new_trainer("tess")
+    [.., e, f] = tess.new_circle(1, "a b c d e f") else panic("there are six")
+    for client in [e, f] { tess.pause(client) }
+    _ = tess.new_circle(1, "g")
+    (of_e, of_f) = simulate(only: [], () => tasks.all(() => tess.resume(e), () => tess.resume(f)))
+    expect (of_e, of_f, tess.outline()) is ("placed 1", "unplaced null", "a b c d e g / f")
+      | ("unplaced null", "placed 1", "a b c d f g / e")
+  })
+}
+
+test "a request to be kept apart wins a race with her return" with scenarios {
+  with_server(() => {
+    tess = new_trainer("tess")
+    [a, .., e] = tess.new_circle(1, "a b c d e") else panic("there are five")
+    tess.pause(e)
+    (_, answer) = simulate(only: [], () => tasks.all(() => a.avoid(e), () => tess.resume(e)))
+    expect (answer, tess.outline()) is ("unplaced null", "a b c d / e")
+      | ("placed 1", "b c d e / a")
   })
 }

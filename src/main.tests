@@ -132,3 +132,23 @@ test "circle mates can't tell someone who asked to be kept apart from someone wh
     name_and_unname([bo, cy], ann, "apart")
   })
 }
+
+// That he isn't back can't be hidden, but why can.
+test "no client can tell whether it's a request that left someone unplaced after a break"
+    with scenarios {
+  set_time_limit(5m)
+  two_worlds.run(with_server, worlds => {
+    tess = new_trainer("tess")
+    [ann, bo, cy, _] = tess.new_circle(1, "ann bo cy di") else panic("there are four")
+    bo.reply(ann.post("ran"))
+    tess.set_active(bo, false)
+    _ = worlds.secretly(
+      owner: ann.api,
+      outsiders: [bo.api, cy.api],
+      () => ann.api.put("/me/apart/{bo.id}", ""),
+    )
+    tess.set_active(bo, true)
+    tess.move([bo], none)
+    name_and_unname([bo, cy], ann, "apart")
+  })
+}
