@@ -232,13 +232,48 @@ pub fn Roster.activate(edit self, client: Str) {
   if not @apart.has(client) { @apart[client] = [] }
 }
 
+// Whether the circle would be within the limits with this client too, and has nobody who is to be
+// kept apart from them.
+pub spec fn Roster.has_place_for(self, client: Text, circle: CircleNumber) -> Bool {
+  @limits.min <= @seats.count((_, seat) => seat.circle == circle) + 1 <= @limits.max
+    and not @avoids(client, client)
+    and every other, seat in @seats {
+      if seat.circle == circle { not @avoids(client, other) and not @avoids(other, client) }
+    }
+}
+
 // A client who wasn't active joins the circle, unless it's full or has someone to be kept apart
 // from them. Then they're unplaced, and nobody is moved to make way.
 pub fn Roster.bring_back(edit self, client: Str, circle: CircleNumber?, now: Moment) {
+  claim if (old @active).has(client) {
+    identical(self, old self)
+  } else if circle is some(number) and (old self).has_place_for(client, number) {
+    @seats.get(client) is some(seat) and seat.circle == number and seat.joined_at == now
+  } else {
+    not @seats.has(client)
+  }
+
+  // Nobody else's seat changes.
+  claim every other: Text {
+    other == client or @seats.get(other) == (old @seats).get(other)
+  }
+
+  claim every other: Text {
+    @active.has(other) == ((old @active).has(other) or other == client)
+  }
+
+  claim every asker, others in old @apart { identical(@apart.get(asker), some(others)) }
+  claim every asker, others in @apart {
+    ((old @apart).has(asker) or asker == client)
+      and every other in others { (old self).avoids(asker, other) }
+  }
+
   if @active.has(client) { return }
   @activate(client)
-  if circle is none { return }
-  @regroup([Move { client, to: circle }], now) catch refusal {
+  number = circle else return
+  moves = [Move { client, to: number }]
+  proof one_more_is_allowed(self, moves, client, number)
+  @regroup(moves, now) catch refusal {
     if refusal is :not_active { panic("they've just been made active") }
   }
 }
@@ -398,6 +433,7 @@ pub fn Roster.regroup(edit self, moves: [Move], now: Moment) {
   }
 
   claim if fails { identical(self, old self) }
+  claim every client, seat in @seats { (old @seats).get(client) == seat or seat.joined_at == now }
   claim identical(@active, old @active) and identical(@apart, old @apart) and @limits == old @limits
 
   // Nobody else's seat changes.
@@ -465,6 +501,31 @@ proof fn size_is_count_of_clients(
   members = clients.keys().filter(it => seats.get(it)?.circle == circle)
   pigeonhole(entries, it => it.key, members)
   pigeonhole(members, it => it, entries.map(it => it.key))
+}
+
+proof fn one_more_is_allowed(roster: Roster, moves: [Move], client: Text, circle: CircleNumber) {
+  require roster.active.has(client) and not roster.seats.has(client)
+  require moves.size == 1 and moves[0].client == client and moves[0].to == circle
+  claim roster.allows(moves) == roster.has_place_for(client, circle)
+
+  prove every it: Text {
+    roster.destination(moves, it)
+      == if it == client { some(circle) } else { roster.seats.get(it)?.circle }
+  }
+
+  at = roster.active.keys().find(client) else return
+  prove every number: CircleNumber {
+    roster.active.keys().count(it => roster.destination(moves, it) == number)
+      == size_of(roster.seats, number) + Int(number == circle)
+  } by {
+    size_is_count_of_clients(roster.seats, roster.active, number)
+    count_differs_at(
+      roster.active.keys(),
+      at,
+      it => roster.destination(moves, it) == number,
+      it => roster.seats.get(it)?.circle == number,
+    )
+  }
 }
 
 fn are_within(seats: Map<Text, Seat>, limits: Limits) -> Bool {

@@ -232,6 +232,9 @@ pub fn State.add_client(edit self, id: Str, client: Client, namesakes: [Text]) {
 // Only a client who has a seat gets a row, so doing this again changes nothing.
 pub fn State.begin_break(edit self, id: Str) {
   claim if (old self).has_sound_rosters() { @has_sound_rosters() }
+  claim @clients.row(id) is some(client)
+    and (old @rosters).row(client.practice) is some(earlier)
+    and @breaks.row(id) == (earlier.audience_of(id) else (old @breaks).row(id))
 
   practice = @client(id).practice
   if @roster(practice).audience_of(id) is some(left) { @breaks.put(id, left) }
@@ -242,6 +245,23 @@ pub fn State.begin_break(edit self, id: Str) {
 pub fn State.end_break(edit self, id: Str, now: Moment) {
   claim if (old self).has_sound_rosters() { @has_sound_rosters() }
 
+  // They go back exactly when there's an old mate and a place for them.
+  claim if (old self).has_sound_rosters()
+      and @clients.row(id) is some(client)
+      and (old @rosters).row(client.practice) is some(earlier)
+      and not earlier.active.has(id) {
+    is_harmless_return(old self, self, client.practice, id)
+      and @rosters.row(client.practice) is some(later)
+      and later.active.has(id)
+      and if (old @breaks).row(id) is some(left)
+          and has_old_mate(old self, earlier, left)
+          and earlier.has_place_for(id, left.circle) {
+            later.circle_of(id) == left.circle and later.seats.get(id)?.joined_at == now
+          } else {
+            not later.seats.has(id)
+          }
+  }
+
   (practice, old_circle) = (@client(id).practice, @old_circle_of(id))
   @edit_roster(practice, roster => roster.bring_back(id, old_circle, now))
   @breaks.remove(id)
@@ -249,13 +269,30 @@ pub fn State.end_break(edit self, id: Str, now: Moment) {
 
 // The circle that a client left for their break, so long as it has someone who was with them then.
 fn State.old_circle_of(self, id: Str) -> CircleNumber? {
+  claim if @has_sound_rosters()
+      and @clients.row(id) is some(client)
+      and @rosters.row(client.practice) is some(present) {
+    result
+      == if @breaks.row(id) is some(it) and has_old_mate(self, present, it) {
+        some(it.circle)
+      } else {
+        none
+      }
+  }
+
   left = try @breaks.get(id)
   roster = @roster(@client(id).practice)
-  has_old_mate = roster.members(left.circle).any(member => {
+  is_theirs = roster.members(left.circle).any(member => {
     roster.has_stayed_since(member, left) or @past_stays(member).any(stay => stay.covers(left))
   })
 
-  if has_old_mate { left.circle } else { none }
+  if is_theirs { left.circle } else { none }
+}
+
+spec fn has_old_mate(state: State, roster: Roster, left: Audience) -> Bool {
+  any member, seat in roster.seats {
+    seat.circle == left.circle and history.was_there(state, member, left)
+  }
 }
 
 // For the change that deletes a client's account, and so frees their name.
@@ -348,6 +385,24 @@ spec fn is_fair_approval(before: State, after: State, practice: Text, now: Momen
           later.circle_of(one) == later.circle_of(other)
         }
       }
+    }
+}
+
+// Whether a change that has made this client active ends their break, changes nobody else's seat,
+// and seats them only in the circle that they left, beside someone who was with them there.
+spec fn is_harmless_return(before: State, after: State, practice: Text, id: Text) -> Bool {
+  after.breaks.row(id) is none
+    and before.rosters.row(practice) is some(earlier)
+    and after.rosters.row(practice) is some(later)
+    and (every other: Text {
+      other == id or later.seats.get(other) == earlier.seats.get(other)
+    })
+    and if later.seats.has(id) {
+      before.breaks.row(id) is some(left)
+        and later.circle_of(id) == left.circle
+        and any mate, _ in later.seats {
+          mate != id and later.are_together(id, mate) and history.was_there(before, mate, left)
+        }
     }
 }
 
@@ -478,7 +533,9 @@ pub State is saved_state.Stored {
         and rosters.get(practice)?.active.has(id) == false
     })
 
-    tx.guard_rule("a break names the circle that its client has just left", breaks_are_true)
+    kept_breaks_are_true =
+      tx.keeps_rule("a break names the circle that its client has just left", breaks_are_true)
+    proved require kept_breaks_are_true
 
     posts_are_addressed = posts.all_changes(before.posts, ((practice, _), was, now) => {
       post = now else return true
@@ -519,6 +576,17 @@ pub State is saved_state.Stored {
       proved require history.adds_only_ended_seats(before, after)
       proved require history.tracks_seats(before, after)
       proved require history.keeps_clients_at_home(before, after)
+
+      proved require if before.has_sound_rosters() {
+        every practice, later in rosters.contents() {
+          every id in later.active {
+            if before.clients.row(id) is not none
+                and before.rosters.row(practice)?.active.has(id) != true {
+              is_harmless_return(before, after, practice, id)
+            }
+          }
+        }
+      }
 
       proved require every practice, saved in plans.contents() {
         if saved.decision is :approved and before.plans.row(practice) != saved {
