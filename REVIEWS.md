@@ -67,3 +67,66 @@ I saw each of these. README.md or NOTES.md allows all but the last two, but they
   kill right after six deletions, and data from the build before the journal and breaks.
 - Odd text, bodies, cursors and spellings of a name. In scenes, the edges of 7 and 14 days, and a clock
   set back during a break.
+
+## 2027-01-09, of 29b761a
+A second look at the same code, where the review above didn't go: mostly plans once weeks have passed,
+on the built server with its clock moved. Two more bugs, both in plans. I didn't retry the two above.
+
+### Bugs, worst first
+**1. A large, talkative practice that's being regrouped gets no monthly plan, and isn't told.**
+- Input: with limits of 2 to 12, seat 500 clients at random in circles of six. Each writes two posts,
+  and every mate answers both. Shuffle them into new circles of six, and do that again. Client `i` is
+  mutual friends with the 25 clients on either side of `i`, wrapping around. The trainer sets limits of
+  11 to 12, and has to unplace everyone to do so. Eight days later, the month turns.
+- Right answer: a new `pending` plan. NOTES.md says that one "is made on the first of each month", and
+  README.md gives 0.7 s for a plan for 500 clients.
+- What it did: `GET /plans/latest` still had January's plan on 6 February, and after a restart. The log
+  shows seven tries that each "used more CPU time than `limits`" allows, and then "gave up". The next
+  came in March. `POST /plans` did seat all 500, in 17 s. Another practice wasn't held up.
+- It depends on the machine, and needs hundreds of unplaced who have bonds. With ten friends each and
+  limits of 8 to 10, `POST /plans` took 11 s, and the monthly plan came at its second try. With limits
+  of 3 to 6, the input above took 9 s. One round of circles, with 50 scattered friends each, took 2 s.
+
+**2. A plan seats a newcomer in a quiet circle for a friend's sake, and moves that friend out of it.**
+- Input: A, B, C and D are in circle 1, and never post. E, F and G are in circle 2, and each has two
+  answered posts. X is unplaced. The mutual friends are A and X, B and C, and C and D. A, E, F and G
+  train on Monday mornings. After 15 days, `POST /plans`.
+- Right answer: X and A end up together, and either circle has room for both. NOTES.md says that after
+  seats and bonds, a plan keeps the unplaced "with their mutual friends", and that a friend counts for
+  more than shared times or a lively circle. README.md says that with up to ten unplaced, it finds the
+  seating that keeps most friendships.
+- What it did: it placed X in circle 1, and moved A to circle 2. So X is among strangers in the quiet
+  circle. Without the friendship, the plan puts both X and A in circle 2, so naming each other is what
+  parted them.
+- It's rare: a newcomer lost a friend in this way 3 times in 2,385 drawn plans.
+
+### For the owner to decide
+I saw each of these. Neither document rules them out, but they could hurt someone.
+- **Nobody can look up a client who is on a break, to ask to be kept apart from them.** `GET /people`
+  leaves Ed out while he's away, so Nan, who joins his circle then, has no id for him. His return puts
+  him straight in with her. A client who is on a break gets 403 for `GET /people`, with the same effect.
+- **A plan can leave someone unplaced beside a seat that it has just freed.** With limits of 3 to 4,
+  A, B, C and D are quiet, E, F and G are lively, and X is to be kept apart from E. The plan moves A to
+  E's circle, and leaves X out. A second plan, right after approving that one, seats X.
+- **What's written while the clock is ahead stays recent until that date comes.** Ann wrote 20 posts
+  while it was a year ahead. Two months after it was put right, she still got 429 `too_many_posts`, and
+  was still `waiting` in her mates' feeds.
+- **The server's log tells who asked to be kept apart from whom,** by their ids, in its line for
+  `PUT /me/apart/:id`. Neither document warns whoever keeps the logs.
+- **"Erased moments later" isn't true of the disk.** A deleted client's posts were still in the data
+  folder three seconds later, and gone after a restart. The store allows itself a day.
+
+### What I tried, and found nothing else in
+- 202 drawn practices of 150 days each, with talk, friends, requests, breaks and deletions. I compared
+  `GET /activity` with a model of my own, and checked 2,385 plans, monthly and by hand, for whom they
+  may move and where, their reasons about friends and bonds, and what approving them did.
+- 36 drawn histories that began on 9689bcf or 0779a03 and went on after the upgrade, some by way of
+  both. Lists, replies and requests matched my model.
+- 400,000 calls from 12 callers at once, with 14 kills, and 35 accounts deleted and their names reused.
+  None got a 5xx, and no post or request that had been accepted was lost.
+- 2,000 practices at the turn of a month, with eight kills while their plans were made. All got one.
+- 492 clients who used every quota of posts and replies for 29 days, with a kill just after a deletion.
+  A plan took 2.6 s, and a restart 6 s.
+- Data files that were cut short, changed, missing or behind a link, and two servers on one folder. It
+  refused to start or had every post, and logged the torn last line that it dropped after a kill.
+- Repeated invitations and joins, and README.md's example as it's written.
