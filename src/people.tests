@@ -1,5 +1,5 @@
 // `GET /people` is where a client finds the id of someone to be kept apart from.
-import server/scenarios
+import server/scenarios { kill, start }
 import ./scenes { listed, new_trainer, refusal, User, with_server }
 
 fn User.sees(self) -> Text { listed(@api.get("/people"), "people") }
@@ -38,5 +38,47 @@ test "someone who is on a break can ask to be kept apart from a newcomer" with s
     expect tess.outline() == "a b c ed / di"
     tess.dismiss(ed)
     expect di.sees() == "a b c"
+  })
+}
+
+type Who = Int where 0 <= it < 4
+type Event = pauses(Who) | resumes(Who) | is_unplaced(Who) | is_replaced(Who) | crash
+type Events = List<Event> where it.size <= 8
+
+// The clients use only the ids that they're shown, as real ones have to.
+test "whatever has happened, each client finds every other, and nobody else, and can ask about them" (
+  events: Events,
+) with scenarios {
+  set_time_limit(2m)
+  with_server(() => {
+    tess = new_trainer("tess")
+    _ = new_trainer("tom").new_client("sam")
+    var names: List<Text> = ["a", "b", "c", "d"], clients = tess.new_circle(1, "a b c d")
+    for step, event in events {
+      match event {
+        :pauses(who) => tess.set_active(clients[who], false)
+        :resumes(who) => tess.set_active(clients[who], true)
+        :is_unplaced(who) => _ = tess.try_moving([clients[who]], none)
+        :is_replaced(who) => {
+          names[who] = "new{step}"
+          leaver = replace(edit clients[who], tess.new_client(names[who]))
+          tess.dismiss(leaver)
+        }
+        :crash => {
+          kill()
+          start([])
+        }
+      }
+
+      for who, client in clients {
+        expect client.sees() == names.filter(it => it != names[who]).sorted().join(" ")
+      }
+    }
+
+    for client in clients {
+      for id in listed(client.api.get("/people"), "people", "id").words() {
+        expect client.api.put("/me/apart/{id}", "").status() == 204
+      }
+    }
   })
 }
