@@ -21,13 +21,15 @@ None.
 11. When I come back from a break, I'm never put anywhere but my old circle, and never among strangers
     only.
 12. My coming back changes nobody else's seat.
+13. I can ask to be kept apart from any other client of my trainer, whichever of us is on a break.
 
 ## Other rules
 Circles
 - When two people in one circle are to be kept apart, the one who asked leaves at once.
 - A circle that someone's leaving makes too small closes, and the rest are listed as unplaced.
 - The trainer sees counts, and never the posts.
-- Active clients see the names of their trainer's other active clients.
+- Every client sees the names of all of their trainer's other clients, with no sign of who is on a
+  break. A deleted account is never listed.
 
 Breaks
 - A client's *old circle* is the one that they were in when the trainer last made them inactive. It goes

@@ -16,7 +16,7 @@ test "the trainer sees mutual friendships and requests to be kept apart" with sc
   })
 }
 
-test "an inactive client is in no list and reads nothing, until they're back" with scenarios {
+test "an inactive client is in no circle and reads no posts, until they're back" with scenarios {
   with_server(() => {
     tess = new_trainer("tess")
     [ann, bo, ..] = tess.new_circle(1, "ann bo cy di") else panic("there are four")
@@ -24,9 +24,9 @@ test "an inactive client is in no list and reads nothing, until they're back" wi
     expect tess.outline() == "ann bo cy di /"
 
     tess.set_active(ann, false)
-    expect tess.outline() == "bo cy di /" and listed(bo.api.get("/people"), "people") == "cy di"
+    expect tess.outline() == "bo cy di /" and listed(bo.api.get("/people"), "people") == "ann cy di"
     expect ann.api.get("/me").text_at("status") == "inactive"
-    expect ["/posts", "/feed", "/people"].all(path => refusal(ann.api.get(path)) == "403 inactive")
+    expect ["/posts", "/feed"].all(path => refusal(ann.api.get(path)) == "403 inactive")
     expect refusal(tess.try_moving([ann], 1)) == "409 not_active"
 
     tess.set_active(ann, true)

@@ -2,6 +2,7 @@
 import error
 import json { Json }
 import server/http { Request, Response, SignedIn }
+import server/members { Members }
 import server/verbs { Verbs }
 import ./access
 import ./people { Named }
@@ -75,14 +76,29 @@ fn set_profile(caller: SignedIn<Text>, request: Request, profile: Profile) -> Re
 
 pub data PeopleView is Json { people: List<Named> }
 
-// The other active clients, so that one can be named before ever sharing a circle with them.
-pub fn people_view(state: State, user: Str) -> PeopleView {
-  me = access.active_client(state, user)
-  PeopleView { people: people.all_named(state, me.roster.active.keys().filter(id => id != me.id)) }
+// All of the other clients, so that one can be named before ever sharing a circle with them. A
+// deleted client's row stays for a moment, so it's `accounts` that says who is left.
+pub fn people_view(state: State, accounts: Members, user: Str) -> PeopleView {
+  // Every client gets the list, and breaks make no difference to who is in it.
+  claim succeeds == (state.clients.row(user) is not none)
+  claim if succeeds {
+    every id: Text {
+      result.people.any(person => person.id == id)
+        == (id != user
+          and state.clients.row(id)?.practice == state.clients.row(user)?.practice
+          and accounts.get(id) is not none)
+    }
+  }
+
+  me = access.client(state, user)
+  ids = state.clients.all_with_key(it => it.practice, me.practice).keys()
+  others = ids.filter(id => id != me.id and accounts.get(id) is not none)
+  PeopleView { people: people.all_named(state, others) }
 }
 
 fn list_people(caller: SignedIn<Text>, request: Request) -> PeopleView {
-  database.read(request, state => people_view(state, caller.id))
+  accounts = database.members()
+  database.read(request, state => people_view(state, accounts, caller.id))
 }
 
 fn add_friend(caller: SignedIn<Text>, request: Request, id: Str) -> Response {

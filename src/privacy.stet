@@ -1,6 +1,7 @@
 // Proves that nothing a client reads depends on a request to be kept apart that someone else made.
 // Nothing calls this code. Give each new GET route for clients a function here.
 import error
+import server/members { Members }
 import ./feed
 import ./me
 import ./posts { Paging }
@@ -41,10 +42,11 @@ pub fn hidden_from_me(edit state: State, secret: Secret) -> ProofOnly<Bool> fail
   is_hidden(edit state, secret, it => me.view(it, secret.viewer))
 }
 
-pub fn hidden_from_people(edit state: State, secret: Secret) -> ProofOnly<Bool> fails nothing {
+pub fn hidden_from_people(edit state: State, secret: Secret, accounts: Members) -> ProofOnly<Bool>
+    fails nothing {
   claim result
 
-  is_hidden(edit state, secret, it => me.people_view(it, secret.viewer))
+  is_hidden(edit state, secret, it => me.people_view(it, accounts, secret.viewer))
 }
 
 pub fn hidden_from_feed(edit state: State, secret: Secret, now: Moment) -> ProofOnly<Bool>
