@@ -217,3 +217,35 @@ test "someone who is back from a break unplaced returns to their bond, though ot
     expect tess.outline() == "ann bo cy di ed flo, g h i j k y, l m n o p z /"
   })
 }
+
+type Standing = strangers | friends | friends_but_avoids_e
+
+test "a plan doesn't seat a newcomer with her friend, and then move the friend away"
+    with scenarios {
+  with_server(() => {
+    tess = new_trainer("tess")
+    [a, b, c, d] = tess.new_circle(1, "a b c d") else panic("there are four")
+    [e, f, g] = tess.new_circle(2, "e f g") else panic("there are three")
+    x = tess.new_client("x")
+    for (author, answerer) in [(e, f), (f, g), (g, e)] {
+      for _ in 0..2 { answerer.reply(author.post("ran")) }
+    }
+
+    for client in [a, e, f, g] {
+      _ = client.api.put("/me/profile", `{"schedule":[{"day":"mon","time":"morning"}]}`)
+    }
+
+    standing = each(Standing.all)
+    for (one, other) in [(a, x), (b, c), (c, d)] {
+      if standing is :strangers and other.id == x.id { continue }
+      one.befriend(other)
+      other.befriend(one)
+    }
+
+    if standing is :friends_but_avoids_e { x.avoid(e) }
+    move_clock(day * 15)
+    expect tess.try_approving(tess.ask_for_plan()).status() == 200
+    expect tess.outline()
+      == if standing is :strangers { "b c d, a e f g x /" } else { "a b c d x, e f g /" }
+  })
+}
