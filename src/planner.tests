@@ -504,3 +504,71 @@ fn ties_kept(roster: Roster, ties: [(Text, Text)]) -> Set<(Text, Text)> {
     roster.seats.has(one) and roster.circle_of(one) == roster.circle_of(other)
   }))
 }
+
+// A client in a circle that has settled, and the newcomer or other client whom they're tied to.
+data Regular { is_answered: Bool, time: PartOfDay, friend: Who?, bonded_with: Who? }
+
+// Three circles of four, and up to three newcomers.
+fn settled_world(regulars: [Regular; 12], smallest: Few, spread: Few, newcomers: Few) -> Facts {
+  limits = Limits { min: min(2 + smallest, 4), max: 4 + spread }
+  var facts = world("abcd efgh ijkl", "mno".first_bytes(newcomers), limits)
+  for who, regular in regulars {
+    id = letter(who)
+    if regular.is_answered { enliven(edit facts, id) } else { overlook(edit facts, id) }
+    set_time(edit facts, id, regular.time)
+    if regular.friend is some(pick) {
+      friend = if pick < 8 { letter(12 + pick % 3) } else { letter((who + pick - 7) % 12) }
+      befriend(edit facts, id, friend)
+    }
+
+    if regular.bonded_with is some(pick) and pick >= 13 { bond(edit facts, id, letter(pick - 1)) }
+  }
+
+  facts
+}
+
+fn are_tied(facts: Facts, one: Text, other: Text) -> Bool {
+  facts.mutual_friends.has((one, other)) or facts.activity.answers.has((one, other))
+}
+
+// Whether the changes send a friend or a bond of this client's to the circle that the client was
+// in.
+fn is_joined(facts: Facts, changes: [Change], client: Text) -> Bool {
+  plan.moves_in(changes).any(move => {
+    move.to == facts.roster.circle_of(client) and are_tied(facts, client, move.client)
+  })
+}
+
+// Whether the same newcomers could be seated by borrowing someone whom nobody joins instead.
+fn has_substitute(facts: Facts, changes: [Change], borrowed: Text) -> Bool {
+  seating = changes.filter(change => change.kind is :place | :form)
+  facts.roster.seats.keys().any(other => {
+    var edited = copy seating
+    for edit change in edited {
+      for edit move in change.moves {
+        if move.client == borrowed { move.client = other }
+      }
+    }
+
+    not plan.moves_in(seating).any(move => move.client == other)
+      and not is_joined(facts, seating, other)
+      and plan.carry_out(edited, facts.roster, facts.activity, facts.now) is not none
+  })
+}
+
+test "nobody is moved away from a friend or a bond who joins them, unless a seat depends on it" (
+  regulars: [Regular; 12],
+  smallest: Few,
+  spread: Few,
+  newcomers: Few,
+) {
+  facts = settled_world(regulars, smallest, spread, newcomers)
+  changes = propose(facts)
+  for change in changes {
+    for move in change.moves {
+      if move.from is not none and is_joined(facts, changes, move.client) {
+        expect change.kind is :form and not has_substitute(facts, changes, move.client)
+      }
+    }
+  }
+}
