@@ -92,6 +92,9 @@ Plans
 - It seats at least as many of the unplaced as any arrangement that moves nobody else, whenever there
   are at most ten of them, or no request to be kept apart involves any of them. Keeping them with
   their bonds comes next, and then with their mutual friends.
+- When it sends someone to the circle of their mutual friend or bond, that person stays there, even if
+  the circle is quiet or they're overlooked. They're taken out only to make up the numbers of a new
+  circle, when the plan finds no other way to seat as many.
 - A plan is approved whole. It's stale once anyone's seat has changed, or if it would now break a
   rule or part a bond.
 - The trainer's own moves obey the size limits and requests to be kept apart, but may part a bond.

@@ -38,7 +38,7 @@ pub type Draft {
   regrouped: Set<CircleIndex> = Set(),  // the circles that a regrouping has changed
   regroupings: Int = 0,
   homes: List<CircleIndex?>,  // each person's circle
-  was_unplaced: List<Bool>,
+  first_homes: List<CircleIndex?>,  // the same, when the draft began
 }
 
 pub fn Draft.new(take facts: Facts) -> Draft {
@@ -52,12 +52,11 @@ pub fn Draft.new(take facts: Facts) -> Draft {
 
   homes =
     List.filled_by(matches.ids.size, person => circles.find_where(it => it.members.has(person)))
-  was_unplaced = homes.map(home => home is none)
-  Draft { facts, matches, limits: roster.limits, circles, homes, was_unplaced }
+  Draft { facts, matches, limits: roster.limits, circles, homes, first_homes: homes }
 }
 
 // A newcomer is someone who was unplaced when the draft began.
-pub fn Draft.is_newcomer(self, person: Person) -> Bool { @was_unplaced[person] }
+pub fn Draft.is_newcomer(self, person: Person) -> Bool { @first_homes[person] is none }
 
 pub fn Draft.newcomers(self) -> List<Person> {
   @matches.people(id => not @facts.roster.seats.has(id))
@@ -80,6 +79,11 @@ pub fn Draft.may_move(self, person: Person) -> Bool {
   not @moved.has(person)
     and @facts.roster.seats.get(@matches.ids[person]) is some(seat)
     and activity.is_settled(seat, @facts.now)
+}
+
+// Whether any of this company comes from outside the person's circle, and is their friend or bond.
+pub fn Draft.is_joined_by(self, person: Person, company: [Person]) -> Bool {
+  company.any(it => @first_homes[it] != @first_homes[person] and @matches.are_tied(person, it))
 }
 
 // Those who could leave a circle without parting a bond.

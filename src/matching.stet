@@ -113,6 +113,12 @@ pub fn Matches.people(self, is_wanted: fn(Str) -> Bool) -> List<Person> {
 
 pub fn Matches.pair(self, one: Person, other: Person) -> Pair { @pairs[one][other] }
 
+// Whether two people are mutual friends, or have a bond.
+pub fn Matches.are_tied(self, one: Person, other: Person) -> Bool {
+  pair = @pair(one, other)
+  pair.are_friends or pair.are_bonded
+}
+
 // How well someone suits the others in a group. Likeness is averaged, so that a large circle isn't
 // favored, and ties are added up, so that a friend counts for as much in any circle.
 pub fn Matches.fit(self, person: Person, group: [Person]) -> Int {

@@ -25,10 +25,24 @@ fn left_over(draft: Draft) -> List<Person> {
 // Seats the newcomers as these circles have them, and then borrows people to seat the rest.
 fn place_as(edit draft: Draft, circles: [Circle]) {
   adopt(edit draft, circles)
+  if left_over(draft).is_empty() { return }
+
+  // A seat counts for more than a friend.
+  var fallback = copy draft
+  seat_by_borrowing(edit fallback, :anyone)
+  seat_by_borrowing(edit draft, :friends_last)
+  if left_over(fallback).size < left_over(draft).size { draft = fallback }
+}
+
+// Who may be taken out of their circles for a new one. The friends are the newcomers' friends and
+// bonds, who would be taken from them.
+type Borrowing = nobody | friends_last | anyone
+
+fn seat_by_borrowing(edit draft: Draft, borrowing: Borrowing) {
   var waiting = split_up(left_over(draft))
 
   // Borrowing frees seats too, which may suit those who are still left.
-  while draft.may_regroup() and form_circle(edit draft, edit waiting, may_borrow: true) {
+  while draft.may_regroup() and form_circle(edit draft, edit waiting, borrowing) {
     fill_seats(edit draft, edit waiting)
   }
 }
@@ -107,11 +121,11 @@ fn fill_seats(edit draft: Draft, edit waiting: List<Party>) {
 }
 
 // Forms one circle around the party that's hardest to place. Returns false if none can be formed.
-fn form_circle(edit draft: Draft, edit waiting: List<Party>, may_borrow: Bool = false) -> Bool {
+fn form_circle(edit draft: Draft, edit waiting: List<Party>, borrowing: Borrowing = :nobody) -> Bool {
   candidates = size_up(draft, waiting).sorted_by(it => (it.prospect, -it.clashes))
   for first in candidates {
     var founders = gather(draft, first.party, candidates)
-    if may_borrow { borrow(draft, edit founders) }
+    if borrowing is not :nobody { borrow(draft, edit founders, borrowing) }
     if founders.size < draft.limits.min { continue }
     draft.form(founders)
     waiting.retain(party => not founders.has(party[0]))
@@ -134,19 +148,26 @@ fn gather(draft: Draft, first: Party, candidates: [Candidate]) -> List<Person> {
 }
 
 // Makes up the numbers with people whose own circles can spare them, and who lose least by leaving.
-fn borrow(draft: Draft, edit founders: List<Person>) {
+fn borrow(draft: Draft, edit founders: List<Person>, borrowing: Borrowing) {
+  // Those who are still waiting may get the seats that this frees.
+  waiting = left_over(draft).filter(person => not founders.has(person))
   spare = draft.unchanged_circles().flat_map(circle => {
-    draft.movable_parties(circle).map(party => (draft.circles[circle].members, party))
+    home = draft.circles[circle].members
+    draft.movable_parties(circle).map(party => {
+      goes_last = borrowing is :friends_last and party.any(it => draft.is_joined_by(it, home + waiting))
+      (copy home, party, goes_last)
+    })
   })
 
   while founders.size < draft.limits.min {
-    able = spare.filter(((home, party)) => {
+    able = spare.filter(((home, party, _)) => {
       home.count(person => not founders.has(person)) - party.size >= draft.limits.min
         and can_join(draft, party, founders)
     })
 
-    (_, best) = able.max_by(((home, party)) => {
-      draft.matches.party_fit(party, founders) - draft.matches.party_fit(party, home)
+    (_, best, _) = able.max_by(((home, party, goes_last)) => {
+      gain = draft.matches.party_fit(party, founders) - draft.matches.party_fit(party, home)
+      (not goes_last, gain)
     }) else break
 
     founders.extend(best)

@@ -250,6 +250,27 @@ test "when every circle is full, a newcomer starts one with people who can be sp
   expect outcome(facts) == "abcdef / x"
 }
 
+// "x" takes the last seat beside "a", and "y" has to start a circle. "a" would suit her best.
+test "a newcomer's friend is borrowed only if nobody else can be" {
+  var facts = world("abc", "xy", Limits { min: 2, max: 4 })
+  enliven(edit facts, "abc")
+  befriend(edit facts, "a", "x")
+  befriend(edit facts, "a", "y")
+  keep_apart(edit facts, "y", "xb")
+  expect outcome(facts) == "abx cy /"
+  keep_apart(edit facts, "y", "c")
+  expect outcome(facts) == "ay bcx /"
+}
+
+test "two friends aren't swapped past each other" {
+  var facts = world("abcdex ghijky")
+  set_time(edit facts, "abcdey", :morning)
+  set_time(edit facts, "ghijkx", :evening)
+  befriend(edit facts, "x", "y")
+  after = roster_after(facts)
+  expect after.circle_of("x") != 2 or after.circle_of("y") != 1
+}
+
 type Who = Int where 0 <= it < 16
 type Few = Int where 0 <= it <= 3
 
@@ -505,23 +526,26 @@ fn ties_kept(roster: Roster, ties: [(Text, Text)]) -> Set<(Text, Text)> {
   }))
 }
 
-// A client in a circle that has settled, and the newcomer or other client whom they're tied to.
-data Regular { is_answered: Bool, time: PartOfDay, friend: Who?, bonded_with: Who? }
+// A client in a circle that has settled. Their bond and their request are about newcomers.
+data Regular { is_answered: Bool, time: PartOfDay, friend: Who?, bonded_with: Who?, avoids: Who? }
 
-// Three circles of four, and up to three newcomers.
-fn settled_world(regulars: [Regular; 12], smallest: Few, spread: Few, newcomers: Few) -> Facts {
-  limits = Limits { min: min(2 + smallest, 4), max: 4 + spread }
-  var facts = world("abcd efgh ijkl", "mno".first_bytes(newcomers), limits)
+// Three circles, and up to four newcomers. Half the time there's just one free seat, so that the
+// plan has to borrow.
+fn settled_world(regulars: [Regular; 11], smallest: Few, spread: Few, newcomers: Few) -> Facts {
+  limits = Limits { min: min(2 + smallest, 3), max: max(3 + spread, 4) }
+  var facts = world("abcd efgh ijk", "lmno".first_bytes(newcomers + 1), limits)
   for who, regular in regulars {
     id = letter(who)
     if regular.is_answered { enliven(edit facts, id) } else { overlook(edit facts, id) }
     set_time(edit facts, id, regular.time)
-    if regular.friend is some(pick) {
-      friend = if pick < 8 { letter(12 + pick % 3) } else { letter((who + pick - 7) % 12) }
-      befriend(edit facts, id, friend)
+    match regular.friend {
+      some(0..=2) => for newcomer in ids("lmno") { befriend(edit facts, id, newcomer) }
+      some(pick) if pick % 15 != who => befriend(edit facts, id, letter(pick % 15))
+      else => {}
     }
 
-    if regular.bonded_with is some(pick) and pick >= 13 { bond(edit facts, id, letter(pick - 1)) }
+    if regular.bonded_with is some(pick) and pick >= 12 { bond(edit facts, id, letter(pick - 1)) }
+    if regular.avoids is some(pick) and pick >= 12 { keep_apart(edit facts, id, letter(pick - 1)) }
   }
 
   facts
@@ -557,7 +581,7 @@ fn has_substitute(facts: Facts, changes: [Change], borrowed: Text) -> Bool {
 }
 
 test "nobody is moved away from a friend or a bond who joins them, unless a seat depends on it" (
-  regulars: [Regular; 12],
+  regulars: [Regular; 11],
   smallest: Few,
   spread: Few,
   newcomers: Few,
@@ -566,9 +590,9 @@ test "nobody is moved away from a friend or a bond who joins them, unless a seat
   changes = propose(facts)
   for change in changes {
     for move in change.moves {
-      if move.from is not none and is_joined(facts, changes, move.client) {
-        expect change.kind is :form and not has_substitute(facts, changes, move.client)
-      }
+      if move.from is none { continue }
+      expect not is_joined(facts, changes, move.client)
+        or (change.kind is :form and not has_substitute(facts, changes, move.client))
     }
   }
 }

@@ -79,6 +79,7 @@ fn total_gain(draft: Draft, steps: [Step]) -> Int? {
     (left, joined) = (draft.members_after(from, steps), draft.members_after(step.to, steps))
     if not draft.can_stand(left) or not draft.can_stand(joined) { return none }
     if draft.matches.clash([step.person], joined) { return none }
+    if draft.is_joined_by(step.person, left) { return none }
 
     gain = fresh_start_points
       + mood_points(host)
