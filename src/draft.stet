@@ -37,7 +37,7 @@ pub type Draft {
   moved: Set<Person> = Set(),
   regrouped: Set<CircleIndex> = Set(),  // the circles that a regrouping has changed
   regroupings: Int = 0,
-  homes: List<CircleIndex?>,  // each person's circle
+  homes: List<CircleIndex?>,        // each person's circle
   first_homes: List<CircleIndex?>,  // the same, when the draft began
 }
 

@@ -121,7 +121,11 @@ fn fill_seats(edit draft: Draft, edit waiting: List<Party>) {
 }
 
 // Forms one circle around the party that's hardest to place. Returns false if none can be formed.
-fn form_circle(edit draft: Draft, edit waiting: List<Party>, borrowing: Borrowing = :nobody) -> Bool {
+fn form_circle(
+  edit draft: Draft,
+  edit waiting: List<Party>,
+  borrowing: Borrowing = :nobody,
+) -> Bool {
   candidates = size_up(draft, waiting).sorted_by(it => (it.prospect, -it.clashes))
   for first in candidates {
     var founders = gather(draft, first.party, candidates)
@@ -154,7 +158,8 @@ fn borrow(draft: Draft, edit founders: List<Person>, borrowing: Borrowing) {
   spare = draft.unchanged_circles().flat_map(circle => {
     home = draft.circles[circle].members
     draft.movable_parties(circle).map(party => {
-      goes_last = borrowing is :friends_last and party.any(it => draft.is_joined_by(it, home + waiting))
+      goes_last =
+        borrowing is :friends_last and party.any(it => draft.is_joined_by(it, home + waiting))
       (copy home, party, goes_last)
     })
   })
