@@ -22,6 +22,7 @@ None.
     only.
 12. My coming back changes nobody else's seat.
 13. I can ask to be kept apart from any other client of my trainer, whichever of us is on a break.
+14. While memory has room, my practice gets a plan every month.
 
 ## Other rules
 Circles
@@ -92,6 +93,8 @@ Plans
 - It seats at least as many of the unplaced as any arrangement that moves nobody else, whenever there
   are at most ten of them, or no request to be kept apart involves any of them. Keeping them with
   their bonds comes next, and then with their mutual friends.
+- A search that has done a few seconds' work settles for the bonds and friendships that it has found.
+  That takes hundreds of unplaced, and costs none of the seats promised above.
 - When it sends someone to the circle of their mutual friend or bond, that person stays there, even if
   the circle is quiet or they're overlooked. They're taken out only to make up the numbers of a new
   circle, when the plan finds no other way to seat as many.

@@ -29,8 +29,8 @@ pub fn steps_to(circle: CircleIndex, party: [Person]) -> List<Step> {
 data Decision { kind: Kind, steps: List<Step> }
 
 pub type Draft {
-  facts: Facts,
-  pub readonly matches: Matches,
+  facts: read Facts,  // These two are large, so the copies of a draft share them.
+  pub readonly matches: read Matches,
   pub readonly limits: Limits,
   pub readonly circles: List<Circle>,
   decisions: List<Decision> = [],
@@ -41,8 +41,7 @@ pub type Draft {
   first_homes: List<CircleIndex?>,  // the same, when the draft began
 }
 
-pub fn Draft.new(take facts: Facts) -> Draft {
-  matches = Matches(facts)
+pub fn Draft.new(facts: Facts, matches: Matches) -> Draft {
   roster = copy facts.roster
   circles = roster.circles().map(number => Circle {
     number,
@@ -59,7 +58,7 @@ pub fn Draft.new(take facts: Facts) -> Draft {
 pub fn Draft.is_newcomer(self, person: Person) -> Bool { @first_homes[person] is none }
 
 pub fn Draft.newcomers(self) -> List<Person> {
-  @matches.people(id => not @facts.roster.seats.has(id))
+  List.filled_by(@homes.size, person => Person(person)).filter(person => @is_newcomer(person))
 }
 
 pub fn Draft.circle_of(self, person: Person) -> CircleIndex? { @homes[person] }
@@ -111,10 +110,13 @@ pub table mood_points(mood: Mood) -> Int {
   :quiet  => -10
 }
 
+pub fn Draft.has_place_for(self, circle: Circle, party: [Person]) -> Bool {
+  circle.members.size + party.size <= @limits.max and not @matches.clash(party, circle.members)
+}
+
 // How good a circle would be for a party, or none if they can't join it.
 pub fn Draft.appeal(self, circle: Circle, party: [Person]) -> Int? {
-  if circle.members.size + party.size > @limits.max { return none }
-  if @matches.clash(party, circle.members) { return none }
+  if not @has_place_for(circle, party) { return none }
   @matches.party_fit(party, circle.members) + mood_points(circle.mood)
 }
 

@@ -23,17 +23,18 @@ const answer_points = 5  // for each post that either answered of the other's
 const max_answer_points = 30
 const bond_points = 100
 
+// There are up to 250,000 of these, so each kind of points is a byte.
 pub data Pair {
-  schedule: Int,
-  goals: Int,
-  answers: Int = 0,
+  schedule: u8,
+  goals: u8,
+  answers: u8 = 0,
   are_friends: Bool = false,
   are_bonded: Bool = false,
   are_apart: Bool = false,
 }
 
 fn Pair.tie(self) -> Int {
-  min(@answers * answer_points, max_answer_points)
+  Int(@answers)
     + (if @are_friends { friend_points } else { 0 })
     + (if @are_bonded { bond_points } else { 0 })
 }
@@ -60,7 +61,7 @@ pub fn Matches.new(facts: Facts) -> Matches {
 
   for (one, other), count in facts.activity.answers {
     edit_pair(edit pairs, facts.roster, one, other, pair => {
-      pair.answers += count
+      pair.answers = u8(min(Int(pair.answers) + count * answer_points, max_answer_points))
       pair.are_bonded = facts.activity.are_bonded(one, other)
     })
   }
@@ -97,9 +98,13 @@ fn Traits.new(profile: Profile) -> Traits {
 }
 
 // The share of `points` for how much of the smaller set is also in the other.
-fn overlap(one: u32, other: u32, points: Int) -> Int {
+fn overlap(one: u32, other: u32, points: Int) -> u8 {
   shared = (one & other).count_ones()
-  if shared == 0 { 0 } else { points * shared / min(one.count_ones(), other.count_ones()) }
+  if shared == 0 {
+    0
+  } else {
+    u8(points * shared / min(one.count_ones(), other.count_ones()))
+  }
 }
 
 pub fn Matches.people(self, is_wanted: fn(Str) -> Bool) -> List<Person> {
@@ -126,7 +131,7 @@ pub fn Matches.fit(self, person: Person, group: [Person]) -> Int {
   for other in group {
     if other == person { continue }
     pair = @pair(person, other)
-    likeness += pair.schedule + pair.goals
+    likeness += Int(pair.schedule) + Int(pair.goals)
     ties += pair.tie()
     others += 1
   }

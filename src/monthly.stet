@@ -1,6 +1,7 @@
 // Proposes a plan for every practice at the start of each month, in UTC.
 import cores
 import error
+import tasks
 import time
 import server/http
 import server/jobs
@@ -13,9 +14,20 @@ import ./state { database, PlanDate, State }
 data MonthlyPlans {}
 MonthlyPlans is jobs.Queue { name = "monthly_plans" }
 
+// The planner bounds its own work, so a try's limits are far beyond what a busy machine needs. Only
+// a few run at once, since they share a core and the memory. One that finds no room keeps trying.
+const job_options = jobs.Options {
+  limits: tasks.Limits { cpu: :total(10m) },
+  try_timeout: 1h,
+  max_concurrent: 4,
+  give_up: :not_ever,
+}
+
 pub fn add_jobs(edit router: http.Router<Text>) {
   router.background(() => jobs.when_due(database, s => s.plan_dates.times(it => it.due), enqueue))
-  router.background(() => MonthlyPlans {}.run(database, :peer_per_owner, propose, save))
+  router.background(
+    () => MonthlyPlans {}.run(database, :peer_per_owner, propose, save, job_options)
+  )
 }
 
 pub fn schedule(edit state: State, practice: Str, now: Moment) {
@@ -27,9 +39,13 @@ fn start_of_next_month(now: Moment) -> Moment {
   month.first_day().start_of_day()
 }
 
-// The next date comes from today's, so a server that was down for months makes just one plan.
+// The next date comes from today's, so a server that was down or full for months makes just one
+// plan.
 fn enqueue(edit state: State, edit tx: Tx, practice: Str) {
-  MonthlyPlans {}.add(edit tx, practice, practice)
+  if MonthlyPlans {}.count_for(tx, practice) == 0 {
+    MonthlyPlans {}.add(edit tx, practice, practice)
+  }
+
   schedule(edit state, practice, tx.now)
 }
 

@@ -1,4 +1,3 @@
-import random
 import server/scenarios { becomes_true, consistently, day, kill, move_clock, start, wait }
 import ./scenes { new_session, new_trainer, User, with_server }
 
@@ -72,49 +71,5 @@ test "whatever fails at the turn of the month, the plan is still made" with scen
     })
 
     expect becomes_true(15m, () => planned_on(tess) is not none)
-  })
-}
-
-// Seats everyone at random in circles of six, where each writes two posts and every mate answers.
-fn talk_in_new_circles(tess: User, clients: [User], edit rng: random.Rng, first_circle: Int) {
-  var shuffled = copy clients
-  rng.shuffle(edit shuffled)
-  tess.move(clients, none)
-  var number = first_circle
-  for circle in shuffled.chunks(6) {
-    tess.move(circle, number)
-    number += 1
-    for author in circle {
-      for post in [author.post("ran"), author.post("swam")] {
-        for mate in circle.filter(it => it.id != author.id) { mate.reply(post) }
-      }
-    }
-  }
-}
-
-test "a large, talkative practice that's being regrouped gets its monthly plan" with scenarios {
-  set_time_limit(10m)
-  with_server(() => {
-    tess = new_trainer("tess")
-    move_clock(day * 23)
-    _ = tess.api.put("/limits", `{"min":2,"max":12}`)
-    clients = List.filled_by(500, i => tess.new_client("client{i}"))
-    var rng = random.new(1)
-    for first_circle in [1, 101] { talk_in_new_circles(tess, clients, edit rng, first_circle) }
-    for i, client in clients {
-      for step in 1..=25 {
-        client.befriend(clients[(i + step) % 500])
-        clients[(i + step) % 500].befriend(client)
-      }
-    }
-
-    tess.move(clients, none)
-    expect tess.api.put("/limits", `{"min":11,"max":12}`).status() == 200
-    move_clock(day * 8)
-    again = new_session("tess")
-    expect becomes_true(10s, () => planned_on(again) == "2027-04-01")
-    expect again.plan_status() == "pending"
-    expect again.try_approving(again.api.get("/plans/latest").text_at("id")).status() == 200
-    expect again.api.get("/circles").int_at("unplaced.size") == 0
   })
 }

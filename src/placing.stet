@@ -1,14 +1,14 @@
 // Finds circles for the unplaced.
 import ./draft { Circle, Draft, Party }
 import ./matching { Person }
-import ./reuniting
+import ./reuniting { Effort }
 import ./seating
 
-pub fn place_unplaced(edit draft: Draft) {
+pub fn place_unplaced(edit draft: Draft, effort: Effort) {
   // Seating one party after another can leave people apart who could be together.
   var trial = copy draft
   seat_in_turn(edit trial)
-  found = reuniting.reunite(trial)
+  found = reuniting.reunite(trial, effort)
   best = seating.better_than(draft, found) else return place_as(edit draft, found)
 
   // Those whom the best seating leaves over may be harder to borrow for.
@@ -158,9 +158,8 @@ fn borrow(draft: Draft, edit founders: List<Person>, borrowing: Borrowing) {
   spare = draft.unchanged_circles().flat_map(circle => {
     home = draft.circles[circle].members
     draft.movable_parties(circle).map(party => {
-      goes_last =
-        borrowing is :friends_last and party.any(it => draft.is_joined_by(it, home + waiting))
-      (copy home, party, goes_last)
+      is_friend = party.any(it => draft.is_joined_by(it, home) or draft.is_joined_by(it, waiting))
+      (copy home, party, is_friend and borrowing is :friends_last)
     })
   })
 

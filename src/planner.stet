@@ -1,15 +1,17 @@
 // Proposes a plan. The search uses heuristics, so its answer is checked before it's returned.
 import ./draft { Draft }
-import ./matching { Facts }
+import ./matching { Facts, Matches }
 import ./placing
 import ./plan { Change }
 import ./regrouping
+import ./reuniting { Effort }
 
-pub fn propose(facts: Facts) -> List<Change> {
+pub fn propose(facts: Facts, effort: Effort = reuniting.max_effort) -> List<Change> {
   claim result.count(change => change.moves.any(move => move.from is not none)) <= 3
 
-  var draft = Draft(facts)
-  placing.place_unplaced(edit draft)
+  matches = Matches(facts)
+  var draft = Draft(facts, matches)
+  placing.place_unplaced(edit draft, effort)
   regrouping.regroup(edit draft)
   changes = draft.changes()
   if changes.count(change => change.moves.any(move => move.from is not none))

@@ -596,3 +596,20 @@ test "nobody is moved away from a friend or a bond who joins them, unless a seat
     }
   }
 }
+
+test "a search that's cut short gives up no promised seat" (
+  smallest: Few,
+  spread: Few,
+  events: List<Event>,
+  effort: u8,
+) {
+  facts = world_after(smallest, spread, events)
+  seated = propose(facts, Int(effort)).sum(change => change.moves.count(it => it.from is none))
+
+  // Without borrowing, the seats that the notes promise are a matter of counting.
+  Limits { min: least, max: most } = facts.roster.limits
+  waiting = facts.roster.unplaced().size
+  free = facts.roster.circles().size * most - facts.roster.seats.size
+  promised = min(waiting, free + waiting / least * most)
+  expect seated >= promised or not has_no_requests(facts.roster)
+}

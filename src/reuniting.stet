@@ -16,15 +16,31 @@ fn Ties.add(edit self, pair: Pair) {
   @friendships += Int(pair.are_friends)
 }
 
+// How much more a search may try. Each move that it tries costs one for every client, since it goes
+// through all of the circles. It's counted and not timed, so a busy machine makes the same plan.
+pub type Effort = Int
+
+pub const max_effort: Effort = 700_000_000  // about two seconds
+
+// When that's spent, the search goes on for seats alone. With nobody to keep apart, seating all who
+// fit takes a small part of this.
+const extra_for_seats: Effort = 200_000_000
+
 // Returns the draft's circles as they should be. Those that it didn't form keep their positions.
-pub fn reunite(draft: Draft) -> List<Circle> {
-  var circles = copy draft.circles
+pub fn reunite(draft: Draft, allowed: Effort) -> List<Circle> {
+  var circles = copy draft.circles, effort = allowed
 
   // This ends, because each change raises the merit.
   loop {
     before = merit(draft, circles)
     for person in draft.newcomers() {
-      if improved_for(draft, circles, person) is some(better) { circles = better }
+      found = match circle_of(circles, person) {
+        none if effort > -extra_for_seats => best_anywhere(draft, circles, [person], edit effort)
+        some(home) if effort > 0 => with_more_ties(draft, circles, person, home, edit effort)
+        else => none
+      }
+
+      if found is some(better) { circles = better }
     }
 
     if merit(draft, circles) == before { return circles }
@@ -32,7 +48,15 @@ pub fn reunite(draft: Draft) -> List<Circle> {
 }
 
 // How many people have a seat, and then how many ties are kept.
-pub fn merit(draft: Draft, circles: [Circle]) -> (Int, Ties) {
+pub data Merit is Ordered { seats: Int = 0, ties: Ties = Ties {} }
+
+fn Merit.minus(self, other: Merit) -> Merit {
+  bonds = @ties.bonds - other.ties.bonds
+  friendships = @ties.friendships - other.ties.friendships
+  Merit { seats: @seats - other.seats, ties: Ties { bonds, friendships } }
+}
+
+pub fn merit(draft: Draft, circles: [Circle]) -> Merit {
   var ties = Ties {}
   for circle in circles {
     for at, one in circle.members {
@@ -40,24 +64,31 @@ pub fn merit(draft: Draft, circles: [Circle]) -> (Int, Ties) {
     }
   }
 
-  (circles.sum(circle => circle.members.size), ties)
+  Merit { seats: circles.sum(circle => circle.members.size), ties }
 }
 
-// A better seating, in which this person has a seat at last, or has joined someone.
-fn improved_for(draft: Draft, circles: [Circle], person: Person) -> List<Circle>? {
-  home = circle_of(circles, person) else return best_anywhere(draft, circles, [person])
+// A better seating, in which this person has joined someone.
+fn with_more_ties(
+  draft: Draft,
+  circles: [Circle],
+  person: Person,
+  home: Circle,
+  edit effort: Effort,
+) -> List<Circle>? {
   party = draft.matches.parties(newcomers_in(draft, home)).first_where(it => it.has(person))
     else panic("each newcomer is in a party")
+  effort -= party.size * draft.matches.ids.size
   at_home = ties_to(draft, party, home.members)
   hosts = circles.filter(host => ties_to(draft, party, host.members) > at_home)
-  if best_among(draft, circles, party, hosts) is some(better) { return better }
+  if best_among(draft, circles, party, hosts, edit effort) is some(better) { return better }
 
   // Two who each have nobody may yet meet in a third circle.
   if not is_alone(draft, circles, person) { return none }
   for other in draft.newcomers() {
+    if effort <= 0 { break }
     if ties_to(draft, [person], [other]) > Ties {}
         and is_alone(draft, circles, other)
-        and best_anywhere(draft, circles, [person, other]) is some(better) {
+        and best_anywhere(draft, circles, [person, other], edit effort) is some(better) {
       return better
     }
   }
@@ -66,19 +97,61 @@ fn improved_for(draft: Draft, circles: [Circle], person: Person) -> List<Circle>
 }
 
 // This tries a new circle too.
-fn best_anywhere(draft: Draft, circles: [Circle], party: [Person]) -> List<Circle>? {
+fn best_anywhere(
+  draft: Draft,
+  circles: [Circle],
+  party: [Person],
+  edit effort: Effort,
+) -> List<Circle>? {
   hosts = circles + [new_circle(circles)]
-  best_among(draft, hosts, party, hosts)
+  best_among(draft, hosts, party, hosts, edit effort)
 }
 
 // The best way to seat a party in one of the hosts, or none if it's no better than what there is.
-fn best_among(draft: Draft, circles: [Circle], party: [Person], hosts: [Circle]) -> List<Circle>? {
+fn best_among(
+  draft: Draft,
+  circles: [Circle],
+  party: [Person],
+  hosts: [Circle],
+  edit effort: Effort,
+) -> List<Circle>? {
   if draft.matches.clash(party, party) { return none }
-  seated = Set.of(circles.flat_map(circle => circle.members))
-  left_over = draft.newcomers().filter(person => not seated.has(person) and not party.has(person))
-  seatings = hosts.filter_map(host => seat_together(draft, circles, party, left_over, host.number))
-  best = try seatings.max_by(it => (merit(draft, it), comfort(draft, it)))
-  if merit(draft, best) > merit(draft, circles) { best } else { none }
+  left_over = without_seats(draft, circles).filter(person => not party.has(person))
+  var best: List<Circle>? = none, best_gain = (Merit {}, 0)
+  for host in hosts {
+    after = seat_together(draft, circles, party, left_over, host.number, edit effort) else continue
+    gain = gain_from(draft, circles, after) else continue
+    if gain > best_gain { (best, best_gain) = (after, gain) }
+  }
+
+  best
+}
+
+fn without_seats(draft: Draft, circles: [Circle]) -> List<Person> {
+  var is_seated = List.filled(draft.matches.ids.size, false)
+  for circle in circles {
+    for person in circle.members { is_seated[person] = true }
+  }
+
+  draft.newcomers().filter(person => not is_seated[person])
+}
+
+// The merit and the comfort that a seating adds, or none if it adds no merit. It may have dropped
+// circles, but the rest are in the same order. Few differ, so only those are measured.
+fn gain_from(draft: Draft, before: [Circle], after: [Circle]) -> (Merit, Int)? {
+  var ended = List<Circle>(), begun = List<Circle>(), next = 0
+  for was in before {
+    if after.get(next) is some(now) and now.number == was.number {
+      next += 1
+      if now.members == was.members { continue }
+      begun.push(now)
+    }
+
+    ended.push(was)
+  }
+
+  gained = merit(draft, begun).minus(merit(draft, ended))
+  if gained > Merit {} { (gained, comfort(draft, begun) - comfort(draft, ended)) } else { none }
 }
 
 // How well the circles suit the newcomers in them.
@@ -96,7 +169,9 @@ fn seat_together(
   party: [Person],
   left_over: [Person],
   number: CircleNumber,
+  edit effort: Effort,
 ) -> List<Circle>? {
+  effort -= draft.matches.ids.size
   var after = copy circles, unseated = List<Person>()
   host = after.find_where(circle => circle.number == number) else panic("the host is a circle")
   unseat(edit after, party)
@@ -104,6 +179,7 @@ fn seat_together(
 
   while after[host].members.size > draft.limits.max
       or draft.matches.clash(party, after[host].members) {
+    effort -= draft.matches.ids.size
     leaver = try readiest_to_leave(draft, after, host, party)
     unseat(edit after, [leaver])
     unseated.push(leaver)
@@ -113,6 +189,7 @@ fn seat_together(
   unseated.extend(left_over)
   for at in 0..after.size {
     while not draft.can_stand(after[at].members) {
+      effort -= draft.matches.ids.size
       if readiest_to_join(draft, after, at, party, unseated) is some(joiner) {
         unseat(edit after, [joiner])
         unseated.retain(it => it != joiner)
@@ -141,9 +218,12 @@ fn readiest_to_leave(
   party: [Person],
 ) -> Person? {
   members = circles[host].members
-  others = circles.filter(it => it.number != circles[host].number and not it.members.is_empty())
+  others = circles.filter(it => {
+    it.number != circles[host].number and 0 < it.members.size < draft.limits.max
+  })
+
   able = newcomers_in(draft, circles[host]).filter(person => {
-    not party.has(person) and others.any(circle => draft.appeal(circle, [person]) is not none)
+    not party.has(person) and others.any(circle => draft.has_place_for(circle, [person]))
   })
 
   able.min_by(person => {

@@ -3,9 +3,8 @@ import error
 import exec
 import json { Json }
 import web
-import ./steps/built { Account, api_for, Created, join, Named, put, set_active, start }
+import ./steps/built { Account, api_for, Created, join, Named, put, seat, set_active, start }
 
-data Move is Json { client: Text, to: Int }
 data Me is Json { apart: List<Named>, apart_former: List<Named> }
 
 const circle_size = 12  // the largest, and also the least, so anyone's leaving closes their circle
@@ -49,18 +48,10 @@ fn Talkers.fill_memory(edit self) {
   }
 }
 
-fn seat(trainer: web.Client, clients: [Account], first_circle: Int) {
-  moves = List.filled_by(clients.size, i => {
-    Move { client: clients[i].id, to: first_circle + i / circle_size }
-  })
-
-  _ = trainer.post_json<json.RawJson>("/moves", json.object().put("moves", moves).finish())
-}
-
 fn new_talkers(trainer: web.Client) -> Talkers {
   clients = List.filled_by(circle_size * circle_count, i => join(trainer, "talker{i}"))
   put(trainer, "/limits", "\{\"min\":{circle_size},\"max\":{circle_size}}")
-  seat(trainer, clients, first_circle: 1)
+  seat(trainer, clients, circle_size, first_circle: 1)
   posts = clients.map(client => api_for(client).post_json<Created>("/posts", `{"text":"Ran 5k"}`))
   Talkers { clients, posts }
 }
@@ -80,7 +71,10 @@ fn main() {
 
   // These circles will close, so they aren't the talkers'.
   bystanders = List.filled_by(circle_size * 3, i => join(trainer, "bystander{i}"))
-  for round in 0..=earlier_moves { seat(trainer, bystanders, first_circle: round + 1_000) }
+  for round in 0..=earlier_moves {
+    seat(trainer, bystanders, circle_size, first_circle: round + 1_000)
+  }
+
   ann = copy bystanders[0]
 
   talkers.fill_memory()
@@ -90,7 +84,7 @@ fn main() {
 
   // The trainer can still move a circle, and close one in either way.
   talkers.fill_memory()
-  seat(trainer, bystanders[circle_size..][..circle_size], first_circle: 2_000)
+  seat(trainer, bystanders[circle_size..][..circle_size], circle_size, first_circle: 2_000)
   talkers.fill_memory()
   _ = set_active(trainer, bystanders[circle_size], false)
   talkers.fill_memory()

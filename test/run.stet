@@ -4,7 +4,9 @@ import exec
 import json { Json }
 import tasks
 import web
-import ./steps/built { Account, api_for, Created, join, Named, put, set_active, start }
+import ./steps/built {
+  Account, api_for, Created, join, Move, Named, put, set_active, sign_up_trainer, start,
+}
 
 data Circle is Json { members: List<Named> }
 data Circles is Json { circles: List<Circle>, unplaced: List<Named> }
@@ -12,7 +14,6 @@ data Post is Json { text: Text, reply_count: Int }
 data Entry is Json { member: Named, posts: List<Post> }
 data Feed is Json { entries: List<Entry> }
 data Page is Json { posts: List<Post>, next: Text? }
-data Move is Json { client: Text, to: Int }
 data Tally is Json { posts: Int, answered: Int }
 data Report is Json { clients: List<Tally> }
 
@@ -61,8 +62,7 @@ fn size_of(client: Account, path: Url) -> Int {
 
 fn main() {
   var server = start()
-  login = json.object().put("name", "tess").put("password", "a long password").finish()
-  trainer = api_for(api_for(none).post_json<Account>("/trainers", login))
+  trainer = sign_up_trainer()
   put(trainer, "/limits", "\{\"min\":{circle_size - 2},\"max\":{circle_size}}")
   clients = fill_practice(trainer)
 

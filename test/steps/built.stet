@@ -11,6 +11,9 @@ pub data Named is Json { id: Text }
 data Placement is Json { circle: Int? }
 data Invitation is Json { code: Text }
 
+pub data Move { client: Text, to: Int? }
+pub Move is Json { writes_null = true }
+
 // Starts the server, and waits until it says that it's ready.
 pub fn start(variables: List<exec.EnvVar> = []) -> exec.Child {
   program = settings.program("PROGRAM") else panic("PROGRAM isn't set")
@@ -36,6 +39,20 @@ pub fn api_for(account: Account?) -> web.Client {
 
 pub fn put(api: web.Client, path: Url, body: Str = "\{}") {
   _ = api.request(path, web.Request { method: "PUT", body: :json(body) })
+}
+
+pub fn sign_up_trainer() -> web.Client {
+  login = json.object().put("name", "tess").put("password", "a long password").finish()
+  api_for(api_for(none).post_json<Account>("/trainers", login))
+}
+
+// Fills one circle after another.
+pub fn seat(trainer: web.Client, clients: [Account], circle_size: Int, first_circle: Int = 1) {
+  moves = List.filled_by(clients.size, i => {
+    Move { client: clients[i].id, to: first_circle + i / circle_size }
+  })
+
+  _ = trainer.post_json<json.RawJson>("/moves", json.object().put("moves", moves).finish())
 }
 
 pub fn join(trainer: web.Client, name: Str) -> Account {
