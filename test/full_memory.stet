@@ -1,59 +1,26 @@
 // Fills the built server's memory, which a scene can't do, and then asks to be kept apart.
-import error
 import exec
 import json { Json }
 import web
-import ./steps/built { Account, api_for, Created, join, Named, put, seat, set_active, start }
+import ./steps/built { Account, api_for, join, Named, put, seat, set_active, start }
+import ./steps/memory { limit_of, say, Talkers }
 
 data Me is Json { apart: List<Named>, apart_former: List<Named> }
 
 const circle_size = 12  // the largest, and also the least, so anyone's leaving closes their circle
 const circle_count = 6
 const earlier_moves = 100
-const daily_replies = 100
 const max_kept_apart = 50
-const refusals_when_full = 10  // in a row, since one may only be for memory that's briefly in use
 
 fn start_small() -> exec.Child {
-  start([
-    exec.EnvVar { name: "STET_MEMORY", value: "64M" },
-    exec.EnvVar { name: "TRAINER_KEY", value: "open-sesame-please" },
-  ])
-}
-
-// Returns false if there's no room for it.
-fn say(client: Account, path: Url) -> Bool {
-  message = json.object().put("text", "🏃".repeat(2_000)).finish()
-  _ = api_for(client).post_json<Created>(path, message) catch error.Error { code: "507", .. } {
-    return false
-  }
-
-  true
-}
-
-// Clients who reply to their own posts, one after another.
-data Talkers { clients: List<Account>, posts: List<Created>, replies: Int = 0 }
-
-// The server frees a little now and then, so this is called again before each step.
-fn Talkers.fill_memory(edit self) {
-  var refusals = 0
-  while refusals < refusals_when_full {
-    at = @replies / daily_replies
-    if say(@clients[at], "/posts/{@posts[at].id}/replies") {
-      @replies += 1
-      refusals = 0
-    } else {
-      refusals += 1
-    }
-  }
+  start([limit_of("64M"), exec.EnvVar { name: "TRAINER_KEY", value: "open-sesame-please" }])
 }
 
 fn new_talkers(trainer: web.Client) -> Talkers {
   clients = List.filled_by(circle_size * circle_count, i => join(trainer, "talker{i}"))
   put(trainer, "/limits", "\{\"min\":{circle_size},\"max\":{circle_size}}")
   seat(trainer, clients, circle_size, first_circle: 1)
-  posts = clients.map(client => api_for(client).post_json<Created>("/posts", `{"text":"Ran 5k"}`))
-  Talkers { clients, posts }
+  Talkers(clients)
 }
 
 fn avoid(asker: Account, other: Account) { put(api_for(asker), "/me/apart/{other.id}") }

@@ -16,6 +16,11 @@ pub Move is Json { writes_null = true }
 
 // Starts the server, and waits until it says that it's ready.
 pub fn start(variables: List<exec.EnvVar> = []) -> exec.Child {
+  try_starting(variables) else panic("the server refused a setting")
+}
+
+// Returns none if the server refuses a setting.
+pub fn try_starting(variables: List<exec.EnvVar>) -> exec.Child? {
   program = settings.program("PROGRAM") else panic("PROGRAM isn't set")
   options = exec.Start {
     output: :pipe,
@@ -25,8 +30,9 @@ pub fn start(variables: List<exec.EnvVar> = []) -> exec.Child {
   }
 
   :started(server) = exec.start(program, options) else panic("the server didn't start")
-  if Exec.stream(server, :output)?.next() is none { panic("the server didn't start") }
-  server
+  if Exec.stream(server, :output)?.next() is not none { return server }
+  if Exec.wait(server) is not :exited(2) { panic("the server didn't start") }
+  none
 }
 
 pub fn api_for(account: Account?) -> web.Client {
@@ -59,6 +65,11 @@ pub fn join(trainer: web.Client, name: Str) -> Account {
   code = trainer.post_json<Invitation>("/invitations", "\{}").code
   form = json.object().put("code", code).put("name", name).put("password", "a long password")
   api_for(none).post_json<Account>("/join", form.finish())
+}
+
+pub fn leave(client: Account) {
+  request = web.Request { method: "DELETE", body: :json(`{"password":"a long password"}`) }
+  _ = api_for(client).request("/me", request)
 }
 
 // Returns the client's circle.
