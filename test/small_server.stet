@@ -1,6 +1,8 @@
-// Fills the memory of a small server, and then logs in, deletes an account and asks for a plan.
+// At any setting at which the server starts, a client can log in and leave when memory is full, and
+// a trainer who asks for a plan gets a plain answer.
 import error
 import exec
+import io
 import json
 import web
 import ./steps/built {
@@ -8,7 +10,9 @@ import ./steps/built {
 }
 import ./steps/memory { limit_of, Talkers }
 
-const client_count = 180
+const settings: List<Literal> = ["32M", "64M", "96M", "111M", "112M"]
+const client_count = 500
+const talker_count = 180
 const circle_size = 6
 
 fn log_in(name: Str) -> Account {
@@ -26,23 +30,36 @@ fn ask_for_plan(trainer: web.Client) {
   if trainer.get_json<Created>("/plans/latest") != latest { panic("that isn't the latest plan") }
 }
 
-fn main() {
-  limit = limit_of("64M")
-  var server = try_starting([limit]) else return
-
+// Returns false if the server refuses to start.
+fn fill_and_use(limit: exec.EnvVar) -> Bool {
+  var server = try_starting([limit]) else return false
   trainer = sign_up_trainer()
-  clients = List.filled_by(client_count, i => join(trainer, "client{i}"))
+  clients = List.filled_by(talker_count, i => join(trainer, "client{i}"))
   seat(trainer, clients, circle_size)
   _ = trainer.post_json<Created>("/plans", "\{}")
   var talkers = Talkers(clients)
 
+  // A large plan is asked for with less and less room.
+  for i in talker_count..client_count { _ = join(trainer, "client{i}") }
+  while talkers.fill_some() { ask_for_plan(trainer) }
+
   for round in 1..=2 {
     talkers.fill_memory()
-    leave(log_in("client{client_count - round}"))
+    leave(log_in("client{talker_count - round}"))
     ask_for_plan(trainer)
     _ = exec.stop(server, :kill, 0s)
     server = start([limit])
   }
 
   if exec.stop(server, :term, 10s) is not :exited(0) { panic("the server didn't stop cleanly") }
+  io.remove_tree("data")
+  true
+}
+
+fn main() {
+  var has_started = false
+  for setting in settings { has_started = fill_and_use(limit_of(setting)) }
+  if not has_started {
+    panic("the server should start at the setting that README.md gives")
+  }
 }

@@ -29,16 +29,25 @@ pub fn Talkers.new(take clients: List<Account>) -> Talkers {
   Talkers { clients, posts }
 }
 
+// Returns whether there was room for a reply.
+fn Talkers.talk(edit self) -> Bool {
+  at = @replies / daily_replies
+  was_taken = say(@clients[at], "/posts/{@posts[at].id}/replies")
+  @replies += Int(was_taken)
+  was_taken
+}
+
+// Adds about 2 MB, and returns whether there was room for it all.
+pub fn Talkers.fill_some(edit self) -> Bool {
+  for _ in 0..250 {
+    if not @talk() { return false }
+  }
+
+  true
+}
+
 // The server frees a little now and then, so call this again before each step.
 pub fn Talkers.fill_memory(edit self) {
   var refusals = 0
-  while refusals < refusals_when_full {
-    at = @replies / daily_replies
-    if say(@clients[at], "/posts/{@posts[at].id}/replies") {
-      @replies += 1
-      refusals = 0
-    } else {
-      refusals += 1
-    }
-  }
+  while refusals < refusals_when_full { refusals = if @talk() { 0 } else { refusals + 1 } }
 }
