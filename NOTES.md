@@ -81,6 +81,10 @@ Plans
 - One is made on the first of each month in UTC, or when the server is next up. Any new plan replaces
   the last one, decided or not. If the clock has been far ahead, no monthly plan is made until the
   date that was set then, though `POST /plans` still works.
+- Making a plan takes room, about 10 MB for 500 clients with 50 friends each. If memory is too full to
+  make it or to save it, `POST /plans` gets 507 and the last plan stands. The monthly plan then waits,
+  and the trainer isn't told. It's tried at least every ten minutes until there's room, and one plan is
+  made, however many months have passed.
 - It tries to place all of the unplaced, and has up to three changes that take people out of
   circles. It moves nobody twice, and nobody who joined their circle in the past 14 days.
 - It takes someone out of a circle only if they're overlooked, if the circle is quiet, or to make up

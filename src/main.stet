@@ -15,6 +15,7 @@ import ./feed
 import ./invitations
 import ./leaving
 import ./me
+import ./memory
 import ./monthly
 import ./plans
 import ./posts
@@ -51,6 +52,7 @@ pub fn main() {
 
   // Check the settings first, since opening the data may upgrade it, and that can't be undone.
   http_config.validate(host)
+  memory.check_limit()
   sign_up = accounts.read_sign_up()
   with saved_state.Store = database.open(), settings.Given = settings.give(sign_up) {
     cores.each(config.core_count(port), _ => {

@@ -1,3 +1,4 @@
+import runtime
 import server/scenarios { becomes_true, consistently, day, kill, move_clock, start, wait }
 import ./scenes { new_session, new_trainer, User, with_server }
 
@@ -71,5 +72,22 @@ test "whatever fails at the turn of the month, the plan is still made" with scen
     })
 
     expect becomes_true(15m, () => planned_on(tess) is not none)
+  })
+}
+
+test "while memory is full the last plan stands, and the month's comes once there's room"
+    with scenarios {
+  with_server(() => {
+    first = new_trainer("tess")
+    _ = first.ask_for_plan()
+    for name in ["ann", "bo", "cy"] { _ = first.new_client(name) }
+    move_clock(day * 30)
+    tess = new_session("tess")
+    runtime.simulate_memory_shortage(true)
+    wait(day * 6)
+    expect planned_on(tess) == "2027-03-01"
+
+    runtime.simulate_memory_shortage(false)
+    expect becomes_true(15m, () => planned_on(tess) == "2027-04-06")
   })
 }

@@ -7,6 +7,7 @@ import server/verbs { Verbs }
 import ./access { AsTrainer }
 import ./activity
 import ./matching { Facts }
+import ./memory
 import ./plan { Kind, Plan, Proposal, Reason }
 import ./planner
 import ./roster { CircleNumber, Move, Roster }
@@ -150,9 +151,9 @@ fn view(state: State, me: AsTrainer, now: Moment) -> PlanView {
 
 fn create(caller: SignedIn<Text>, request: Request) -> Response {
   now = Clock.now()
-  proposal = database.read(request, state => {
+  proposal = memory.if_there_is_room(() => database.read(request, state => {
     propose(state, access.trainer(state, caller.id).practice, now)
-  })
+  }))
 
   database.write(request, caller, (state, tx) => {
     me = access.trainer(state, tx.user_id)

@@ -8,12 +8,12 @@ import ./steps/memory { limit_of, say, Talkers }
 data Me is Json { apart: List<Named>, apart_former: List<Named> }
 
 const circle_size = 12  // the largest, and also the least, so anyone's leaving closes their circle
-const circle_count = 6
+const circle_count = 9
 const earlier_moves = 100
 const max_kept_apart = 50
 
 fn start_small() -> exec.Child {
-  start([limit_of("64M"), exec.EnvVar { name: "TRAINER_KEY", value: "open-sesame-please" }])
+  start([limit_of("112M"), exec.EnvVar { name: "TRAINER_KEY", value: "open-sesame-please" }])
 }
 
 fn new_talkers(trainer: web.Client) -> Talkers {

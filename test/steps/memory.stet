@@ -49,5 +49,7 @@ pub fn Talkers.fill_some(edit self) -> Bool {
 // The server frees a little now and then, so call this again before each step.
 pub fn Talkers.fill_memory(edit self) {
   var refusals = 0
-  while refusals < refusals_when_full { refusals = if @talk() { 0 } else { refusals + 1 } }
+  while refusals < refusals_when_full {
+    refusals = if @talk() { 0 } else { refusals + 1 }
+  }
 }
