@@ -2,7 +2,9 @@
 import exec
 import json { Json }
 import web
-import ./steps/built { Account, api_for, join, Named, put, seat, set_active, start }
+import ./steps/built {
+  Account, api_for, avoid, delete, dismiss, join, Named, put, seat, set_active, start,
+}
 import ./steps/memory { limit_of, say, Talkers }
 
 data Me is Json { apart: List<Named>, apart_former: List<Named> }
@@ -22,10 +24,6 @@ fn new_talkers(trainer: web.Client) -> Talkers {
   seat(trainer, clients, circle_size, first_circle: 1)
   Talkers(clients)
 }
-
-fn avoid(asker: Account, other: Account) { put(api_for(asker), "/me/apart/{other.id}") }
-
-fn delete(api: web.Client, path: Url) { _ = api.request(path, web.Request { method: "DELETE" }) }
 
 fn main() {
   var server = start_small()
@@ -55,7 +53,7 @@ fn main() {
   talkers.fill_memory()
   _ = set_active(trainer, bystanders[circle_size], false)
   talkers.fill_memory()
-  delete(trainer, "/clients/{bystanders[circle_size * 2].id}")
+  dismiss(trainer, bystanders[circle_size * 2])
 
   // Someone can come back from a break, whether or not their circle is still there.
   put(trainer, "/limits", "\{\"min\":{circle_size - 1},\"max\":{circle_size}}")
@@ -74,7 +72,7 @@ fn main() {
   // However many are about someone, their account can be deleted, and its name kept.
   for leaver in crowd[1..] {
     talkers.fill_memory()
-    delete(trainer, "/clients/{leaver.id}")
+    dismiss(trainer, leaver)
   }
 
   talkers.fill_memory()

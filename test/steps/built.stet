@@ -47,6 +47,8 @@ pub fn put(api: web.Client, path: Url, body: Str = "\{}") {
   _ = api.request(path, web.Request { method: "PUT", body: :json(body) })
 }
 
+pub fn delete(api: web.Client, path: Url) { _ = api.request(path, web.Request { method: "DELETE" }) }
+
 pub fn sign_up_trainer() -> web.Client {
   login = json.object().put("name", "tess").put("password", "a long password").finish()
   api_for(api_for(none).post_json<Account>("/trainers", login))
@@ -66,6 +68,10 @@ pub fn join(trainer: web.Client, name: Str) -> Account {
   form = json.object().put("code", code).put("name", name).put("password", "a long password")
   api_for(none).post_json<Account>("/join", form.finish())
 }
+
+pub fn avoid(asker: Account, other: Account) { put(api_for(asker), "/me/apart/{other.id}") }
+
+pub fn dismiss(trainer: web.Client, client: Account) { delete(trainer, "/clients/{client.id}") }
 
 pub fn leave(client: Account) {
   request = web.Request { method: "DELETE", body: :json(`{"password":"a long password"}`) }
