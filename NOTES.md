@@ -23,6 +23,8 @@ None.
 12. My coming back changes nobody else's seat.
 13. I can ask to be kept apart from any other client of my trainer, whichever of us is on a break.
 14. While memory has room, my practice gets a plan every month.
+15. While the reserve lasts, a full memory never stops me from asking to be kept apart, or from deleting
+    my account.
 
 ## Other rules
 Circles
@@ -140,3 +142,5 @@ Quotas
   to 20 posts and 100 replies, of up to 2,000 characters each.
 - Posts never expire. Once memory is full, they're refused with 507, but a request to be kept apart
   within the quota is still accepted, even if it closes a circle, and so is deleting an account.
+- Those two wait their turn, and get 507 only when there has been no room for about 15 seconds. One that
+  had to wait for room doesn't record its `idempotency-key`, so a repeat of it is carried out afresh.

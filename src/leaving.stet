@@ -6,6 +6,7 @@ import server/http { Request, Response, SignedIn }
 import server/members
 import server/verbs { Verbs }
 import ./access
+import ./memory
 import ./state { database, State }
 
 const rows_per_batch = 1_000
@@ -28,7 +29,7 @@ data Confirmation is Json { password: account.Password }
 
 fn leave(caller: SignedIn<Text>, request: Request, form: Confirmation) -> Response {
   members.confirm_password(request, caller, form.password, database)
-  database.write(request, caller, (state, tx) => {
+  memory.write_from_reserve(request, caller, (state, tx) => {
     user = copy tx.user_id
     if state.clients.has(user) {
       state.retire_client(user)
@@ -55,7 +56,7 @@ fn close_practice(edit state: State, practice: Str) {
 }
 
 fn dismiss(caller: SignedIn<Text>, request: Request, id: Str) -> Response {
-  database.write(request, caller, (state, tx) => {
+  memory.write_from_reserve(request, caller, (state, tx) => {
     me = access.trainer(state, tx.user_id)
     me.check_is_own_client(state, tx, id)
     state.retire_client(id)

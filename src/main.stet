@@ -1,6 +1,7 @@
 // A service that keeps a trainer's clients in small conversation circles. NOTES.md lists the rules
 // that must always hold, and README.md says what checks each of them.
 import cores
+import semaphore { Semaphore }
 import settings
 import system
 import server/auth
@@ -54,7 +55,9 @@ pub fn main() {
   http_config.validate(host)
   memory.check_limit()
   sign_up = accounts.read_sign_up()
-  with saved_state.Store = database.open(), settings.Given = settings.give(sign_up) {
+  with saved_state.Store = database.open(),
+      settings.Given = settings.give(sign_up),
+      memory.Reserve = Semaphore(1) {
     cores.each(config.core_count(port), _ => {
       http.serve(
         host,

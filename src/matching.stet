@@ -53,7 +53,7 @@ pub fn Matches.new(facts: Facts) -> Matches {
     edit_pair(edit pairs, facts.roster, one, other, pair => { pair.are_friends = true })
   }
 
-  for asker, others in facts.roster.apart {
+  for asker, others in facts.roster.apart.by_asker {
     for other in others {
       edit_pair(edit pairs, facts.roster, asker, other, pair => { pair.are_apart = true })
     }

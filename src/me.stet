@@ -5,6 +5,7 @@ import server/http { Request, Response, SignedIn }
 import server/members { Members }
 import server/verbs { Verbs }
 import ./access
+import ./memory
 import ./people { Named }
 import ./profile { Profile }
 import ./roster { CircleNumber }
@@ -124,7 +125,7 @@ fn remove_friend(caller: SignedIn<Text>, request: Request, id: Str) -> Response 
 }
 
 fn keep_apart(caller: SignedIn<Text>, request: Request, id: Str) -> Response {
-  database.write(request, caller, (state, tx) => {
+  memory.write_from_reserve(request, caller, (state, tx) => {
     me = access.client(state, tx.user_id)
     me.check_is_other_client(state, tx, id)
     state.edit_roster(me.practice, roster => roster.keep_apart(me.id, id))

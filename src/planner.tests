@@ -312,7 +312,9 @@ fn world_after(smallest: Few, spread: Few, events: [Event]) -> Facts {
   facts
 }
 
-fn has_no_requests(roster: Roster) -> Bool { roster.apart.all((_, others) => others.is_empty()) }
+fn has_no_requests(roster: Roster) -> Bool {
+  roster.apart.by_asker.all((_, others) => others.is_empty())
+}
 
 // This replays the plan on a plain Map, and uses nothing of the planner's own check.
 test "no plan does harm" (smallest: Few, spread: Few, events: List<Event>) {
@@ -333,7 +335,7 @@ test "no plan does harm" (smallest: Few, spread: Few, events: List<Event>) {
     expect before.limits.min <= circles.count((_, it) => it == circle) <= before.limits.max
   }
 
-  for one, others in before.apart {
+  for one, others in before.apart.by_asker {
     for other in others {
       expect not circles.has(one) or circles.get(one) != circles.get(other)
     }

@@ -6,6 +6,7 @@ import server/http { Created, Reply, Request, Response, SignedIn }
 import server/verbs { Verbs }
 import ./access { AsClient }
 import ./history
+import ./memory
 import ./message { Message, MessageText }
 import ./people { Named }
 import ./state { database, State }
@@ -49,7 +50,7 @@ fn replies_shown(state: State, reader: AsClient, id: Str, post: Message) -> Int 
 }
 
 fn create(caller: SignedIn<Text>, request: Request, new: NewMessage) -> Response {
-  database.write(request, caller, (state, tx) => {
+  memory.write_unless_full(request, caller, (state, tx) => {
     me = access.active_client(state, tx.user_id)
     audience = me.audience()
     today = state.posts.all_by(it => it.author).under(me.id).after((me.id, tx.now - 24h)).count()

@@ -4,6 +4,7 @@ import json { Json }
 import server/http { Created, Reply, Request, Response, SignedIn }
 import server/verbs { Verbs }
 import ./access { AsClient }
+import ./memory
 import ./message { Message, PostReply }
 import ./people { Named }
 import ./posts { NewMessage, Paging }
@@ -24,7 +25,7 @@ fn view(state: State, reader: AsClient, id: Str, reply: PostReply) -> ReplyView?
 }
 
 fn create(caller: SignedIn<Text>, request: Request, id: Str, new: NewMessage) -> Response {
-  database.write(request, caller, (state, tx) => {
+  memory.write_unless_full(request, caller, (state, tx) => {
     me = access.active_client(state, tx.user_id)
     post = me.post(state, id)
     audience = me.audience()

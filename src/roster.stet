@@ -2,6 +2,7 @@
 // every roster that the program ever saves.
 import json { Json }
 import server/store
+import ./requests { Requests }
 
 // A circle is the clients who have a seat with its number. It needs no creating or deleting.
 pub type CircleNumber = Int where 1 <= it <= 9_999
@@ -37,10 +38,9 @@ pub type Roster {
   pub readonly seats: Map<Text, Seat> = Map(),  // An active client with no seat is unplaced.
   pub readonly version: Size = 0,               // It goes up just when the seats change.
 
-  // By asker: whom they're to be kept apart from, which may be a deleted account. When memory is
-  // full, the store only takes a change that adds about 2 KB or less. So a client has their entry
-  // from the start, and a request enlarges nothing but their own short list.
-  pub readonly apart: Map<Text, List<Text>> = Map(),
+  // When memory is full, the store only takes a change that adds about 2 KB or less. So a client
+  // has their entry from the start, and a request enlarges nothing but their own short list.
+  pub readonly apart: Requests = Requests {},
 }
   // Only an active client is in a circle.
   claim every client, _ in @seats { @active.has(client) }
@@ -51,7 +51,7 @@ pub type Roster {
   }
 
   // People who asked to be kept apart never share a circle.
-  claim every asker, others in @apart {
+  claim every asker, others in @apart.by_asker {
     every other in others {
       if @seats.get(asker) is some(seat) { @seats.get(other)?.circle != seat.circle }
     }
@@ -68,15 +68,46 @@ pub type Roster {
   }
 
 pub Roster is store.Row {
-  version = 2
+  version = 3
 
-  fn upgrade(take old: RosterV1) -> Roster {
-    RosterV1 { limits, active, seats, apart, version } = take old
-    Roster { limits, active, seats, version, apart: by_asker(active, apart) }
+  fn upgrade(take old: RosterV2) -> Roster {
+    RosterV2 { limits, active, seats, apart, version } = take old
+    Roster { limits, active, seats, version, apart: Requests.of(apart) }
   }
 }
 
-// A roster as it used to be saved, with a pair for each request to be kept apart.
+// A roster as it used to be saved, with an id written out for each request to be kept apart.
+type RosterV2 {
+  limits: Limits = Limits { min: 3, max: 6 },
+  active: Set<Text> = Set(),
+  seats: Map<Text, Seat> = Map(),
+  version: Size = 0,
+  apart: Map<Text, List<Text>> = Map(),
+}
+  claim every client, _ in @seats { @active.has(client) }
+
+  claim every _, seat in @seats {
+    @limits.min <= @seats.values().count(other => other.circle == seat.circle) <= @limits.max
+  }
+
+  claim every asker, others in @apart {
+    every other in others {
+      if @seats.get(asker) is some(seat) { @seats.get(other)?.circle != seat.circle }
+    }
+  }
+
+  claim every _, seat in @seats { seat.since_version <= @version }
+
+pub RosterV2 is store.Row {
+  version = 2
+
+  fn upgrade(take old: RosterV1) -> RosterV2 {
+    RosterV1 { limits, active, seats, apart, version } = take old
+    RosterV2 { limits, active, seats, version, apart: by_asker(active, apart) }
+  }
+}
+
+// As it was saved before that, with a pair for each request.
 type RosterV1 {
   limits: Limits = Limits { min: 3, max: 6 },
   active: Set<Text> = Set(),
@@ -161,16 +192,18 @@ pub fn Roster.circles(self) -> List<CircleNumber> {
 }
 
 // The people that this client has asked to be kept apart from.
-pub fn Roster.avoided_by(self, asker: Str) -> List<Text> { @apart.get(asker) else [] }
+pub fn Roster.avoided_by(self, asker: Str) -> List<Text> {
+  @apart.by_asker.get(asker).map(others => others.map(it => copy it.value)) else []
+}
 
 pub fn Roster.avoids(self, asker: Str, other: Str) -> Bool {
-  @apart.get(asker) is some(others) and others.has(other)
+  @apart.by_asker.get(asker) is some(others) and others.any(it => it.value == other)
 }
 
 pub fn Roster.is_avoided(self, client: Str) -> Bool {
-  claim result == any _, others in @apart { others.has(client) }
+  claim result == any _, others in @apart.by_asker { others.any(it => it.value == client) }
 
-  @apart.any((_, others) => others.has(client))
+  @apart.by_asker.any((_, others) => others.any(it => it.value == client))
 }
 
 // Whom this client would be writing to now.
@@ -222,14 +255,17 @@ pub fn Roster.activate(edit self, client: Str) {
     @active.has(other) == ((old @active).has(other) or other == client)
   }
 
-  claim every asker, others in old @apart { identical(@apart.get(asker), some(others)) }
-  claim every asker, others in @apart {
-    ((old @apart).has(asker) or asker == client)
+  claim every asker, others in (old @apart).by_asker {
+    identical(@apart.by_asker.get(asker), some(others))
+  }
+
+  claim every asker, others in @apart.by_asker {
+    ((old @apart).by_asker.has(asker) or asker == client)
       and every other in others { (old self).avoids(asker, other) }
   }
 
   @active.add(client)
-  if not @apart.has(client) { @apart[client] = [] }
+  if not @apart.by_asker.has(client) { @apart.by_asker[client] = Frozen.of([]) }
 }
 
 // Whether the circle would be within the limits with this client too, and has nobody who is to be
@@ -262,9 +298,12 @@ pub fn Roster.bring_back(edit self, client: Str, circle: CircleNumber?, now: Mom
     @active.has(other) == ((old @active).has(other) or other == client)
   }
 
-  claim every asker, others in old @apart { identical(@apart.get(asker), some(others)) }
-  claim every asker, others in @apart {
-    ((old @apart).has(asker) or asker == client)
+  claim every asker, others in (old @apart).by_asker {
+    identical(@apart.by_asker.get(asker), some(others))
+  }
+
+  claim every asker, others in @apart.by_asker {
+    ((old @apart).by_asker.has(asker) or asker == client)
       and every other in others { (old self).avoids(asker, other) }
   }
 
@@ -286,20 +325,28 @@ pub fn Roster.admit(edit self, client: Str, namesakes: [Text]) {
     @active.has(other) == ((old @active).has(other) or other == client)
   }
 
-  claim every asker, others in old @apart {
+  claim every asker, others in (old @apart).by_asker {
     every other in others {
       @avoids(asker, if namesakes.has(other) { client } else { other })
     }
   }
 
-  claim every asker, others in @apart {
-    ((old @apart).has(asker) or asker == client) and every other in others {
+  claim every asker, others in @apart.by_asker {
+    ((old @apart).by_asker.has(asker) or asker == client) and every other in others {
       other == client or ((old self).avoids(asker, other) and not namesakes.has(other))
     }
   }
 
-  @apart = Map.of(@apart.keys(), asker => {
-    (asker, @avoided_by(asker).map(it => if namesakes.has(it) { copy client } else { copy it }))
+  id = @apart.shared(client)
+  @apart.by_asker = Map.of(@apart.by_asker.keys(), asker => {
+    (
+      asker,
+      Frozen.of(@apart.by_asker[asker].map(it => if namesakes.has(it.value) {
+        copy id
+      } else {
+        copy it
+      })),
+    )
   })
 
   @activate(client)
@@ -323,14 +370,14 @@ pub fn Roster.forget(edit self, client: Str) {
   claim every other, seat in @seats { (old @seats).get(other) == seat }
   claim every asker: Text {
     if asker == client {
-      not @apart.has(asker)
+      not @apart.by_asker.has(asker)
     } else {
-      @apart.get(asker) == (old @apart).get(asker)
+      @apart.by_asker.get(asker) == (old @apart).by_asker.get(asker)
     }
   }
 
   @deactivate(client)
-  @apart.swap_remove(client)
+  @apart.by_asker.swap_remove(client)
 }
 
 // Takes a client out of their circle, and closes the circle if that leaves it too small.
@@ -354,7 +401,12 @@ pub fn Roster.keep_apart(edit self, asker: Str, other: Str) {
   claim @avoided_by(asker) == (old self).avoided_by(asker)
     or @avoided_by(asker) == (old self).avoided_by(asker) + [other]
   claim every client: Text {
-    client == asker or @apart.get(client) == (old @apart).get(client)
+    client == asker or identical(@apart.by_asker.get(client), (old @apart).by_asker.get(client))
+  }
+
+  claim every client, others in @apart.by_asker {
+    ((old @apart).by_asker.has(client) or client == asker)
+      and every it in others { it.value == other or (old self).avoids(client, it) }
   }
 
   claim if (old self).circle_of(asker) is none
@@ -371,16 +423,21 @@ pub fn Roster.keep_apart(edit self, asker: Str, other: Str) {
   }
 
   if @circle_of(asker) == @circle_of(other) { @unseat(asker) }
-  if not @avoids(asker, other) { @apart[asker] = @avoided_by(asker) + [other] }
+  if not @avoids(asker, other) {
+    id = @apart.shared(other)
+    @apart.by_asker.get_or_insert(asker, Frozen.of([])).edit_value(it => it.push(id))
+  }
 }
 
 // Withdraws the asker's request. One that the other person has made still stands.
 pub fn Roster.allow_together(edit self, asker: Str, other: Str) {
-  claim every client, others in @apart {
-    (old @apart).has(client) and every it in others { (old self).avoids(client, it) }
+  claim every client, others in @apart.by_asker {
+    (old @apart).by_asker.has(client) and every it in others { (old self).avoids(client, it) }
   }
 
-  if edit @apart.get(asker) is some(others) { others.retain(it => it != other) }
+  if edit @apart.by_asker.get(asker) is some(others) {
+    others = Frozen.of(others.filter(it => it.value != other))
+  }
 }
 
 pub fn Roster.set_limits(edit self, limits: Limits) {
@@ -416,7 +473,7 @@ pub spec fn Roster.allows(self, moves: [Move]) -> Bool {
         @limits.min <= @active.keys().count(it => @destination(moves, it) == circle) <= @limits.max
       }
     })
-    and (every asker, others in @apart {
+    and (every asker, others in @apart.by_asker {
       every other in others {
         if @destination(moves, asker) is some(circle) { @destination(moves, other) != circle }
       }
@@ -470,7 +527,9 @@ pub fn Roster.regroup(edit self, moves: [Move], now: Moment) {
   }
 
   if not are_within(seats, @limits) { fail Refusal.circle_size }
-  if @apart.any((asker, others) => others.any(other => share_a_circle(seats, asker, other))) {
+  if @apart.by_asker.any(
+    (asker, others) => others.any(other => share_a_circle(seats, asker, other))
+  ) {
     fail Refusal.kept_apart
   }
 

@@ -77,8 +77,8 @@ test "a roster that an earlier release saved keeps its seats and its requests" {
   roster = sample()
   apart = Set.of([("x", "a"), ("inactive", "y"), ("x", "b")].map(it => (copy it.0, copy it.1)))
   saved = RosterV1 { active: roster.active, seats: roster.seats, apart, version: roster.version }
-  upgraded = Roster.upgrade(saved)
+  upgraded = Roster.upgrade(RosterV2.upgrade(saved))
   expect upgraded.outline() == roster.outline() and upgraded.version == roster.version
   expect upgraded.avoided_by("x") == ["a", "b"] and upgraded.avoided_by("inactive") == ["y"]
-  expect upgraded.apart.get("a") == some([])
+  expect upgraded.apart.by_asker.get("a")?.size == 0
 }

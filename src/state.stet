@@ -218,7 +218,7 @@ pub fn State.add_client(edit self, id: Str, client: Client, namesakes: [Text]) {
   claim @rosters.differs_only_at(old @rosters, client.practice)
   claim (old @rosters).row(client.practice) is some(earlier)
     and @rosters.row(client.practice) is some(later)
-    and every asker, others in earlier.apart {
+    and every asker, others in earlier.apart.by_asker {
       every other in others {
         later.avoids(asker, if namesakes.has(other) { id } else { other })
       }
@@ -361,7 +361,7 @@ spec fn State.is_client_of(self, practice: Text, id: Text) -> Bool {
 pub spec fn State.has_sound_rosters(self) -> Bool {
   every practice, roster in @rosters.contents() {
     (every id in roster.active { @is_client_of(practice, id) })
-      and (every asker, others in roster.apart {
+      and (every asker, others in roster.apart.by_asker {
         @is_client_of(practice, asker) and every other in others {
           @is_client_of(practice, other) or @former_clients.row((practice, other)) is not none
         }
@@ -469,9 +469,9 @@ pub State is saved_state.Stored {
     is_joining = clients.has(user) and not before.clients.has(user)
     requests_stand = rosters.all_changes(before.rosters, (practice, was, now) => {
       earlier = was else return true
-      earlier.apart.all((asker, others) => {
+      earlier.apart.by_asker.all((asker, others) => {
         later = now else return others.is_empty()
-        asker == user or later.apart.get(asker) == others or others.all(other => {
+        asker == user or later.apart.by_asker.get(asker) == others or others.all(other => {
           later.avoids(asker, other)
             or (is_joining
               and before.former_clients.has((practice, other))

@@ -47,7 +47,9 @@ pub fn put(api: web.Client, path: Url, body: Str = "\{}") {
   _ = api.request(path, web.Request { method: "PUT", body: :json(body) })
 }
 
-pub fn delete(api: web.Client, path: Url) { _ = api.request(path, web.Request { method: "DELETE" }) }
+pub fn delete(api: web.Client, path: Url) {
+  _ = api.request(path, web.Request { method: "DELETE" })
+}
 
 pub fn sign_up_trainer() -> web.Client {
   login = json.object().put("name", "tess").put("password", "a long password").finish()
