@@ -63,12 +63,16 @@ Requests to be kept apart
   `reply_count` leaves those out. Nothing is hidden from anyone else.
 - The trainer learns of a request, but the other person doesn't. If the two were circle mates, the
   other sees the asker leave, and may guess why.
+- The server's log shows, by their ids, who asked to be kept apart from whom. Keep it as private as
+  the data.
 - A request that's kept under a deleted account's name counts toward the asker's 50. It ends with the
   asker's own account, so someone who is invited back has to make their requests again.
 
 Measuring
 - Only posts of the past 30 days count. One is answered once someone other than its author replies,
   and is unanswered if nobody has after two days.
+- What's written while the clock is ahead stays recent until that date has come and gone. Meanwhile it
+  counts here and toward the day's quotas, and a post can go on waiting in feeds.
 - A client's and a circle's counts cover only what members wrote since they joined that circle. Who
   answers whom is counted across circles, and only among active clients. A post stays answered
   when the one who answered it becomes inactive.
@@ -91,8 +95,10 @@ Plans
   circles. It moves nobody twice, and nobody who joined their circle in the past 14 days.
 - It takes someone out of a circle only if they're overlooked, if the circle is quiet, or to make up
   the numbers of a new circle for people who would otherwise stay unplaced.
-- An overlooked client leaves a lively circle of the smallest size only by a swap with someone else
-  who needs a move.
+- An overlooked client leaves a lively circle of the smallest size only when a newcomer takes her
+  place, or by a swap with someone else who needs a move.
+- A seat that a plan frees by moving someone may only be filled by the next plan, so a client can be
+  left unplaced beside it until then.
 - It never moves anyone into a quiet circle from one that isn't quiet.
 - In choosing a circle, a bond counts for most, then a mutual friend, then shared times, a lively
   circle and earlier replies, and then shared goals.
@@ -135,6 +141,8 @@ Accounts
 - Deleting a client unseats them at once. Their posts, the replies to those and their own replies
   are erased moments later, but their id gets 404 at once, except to withdraw a request about them.
   A trainer can delete their own account once they have no clients.
+- Erased words may stay in the data folder for up to a day while the server runs, and for as long as
+  it's down. They stay in backups, and in disk blocks that haven't been reused, for as long as those do.
 
 Quotas
 - A trainer has up to 500 clients and 500 open invitations.
