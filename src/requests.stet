@@ -6,6 +6,11 @@
 pub data Requests { by_asker: Map<Text, Frozen<List<Frozen<Text>>>> = Map() }
 
 pub fn Requests.of(lists: Map<Text, List<Text>>) -> Requests {
+  // No request is lost or added.
+  claim every asker: Text {
+    result.by_asker.get(asker).map(others => others.map(it => it.value)) == lists.get(asker)
+  }
+
   askers = Map.of(lists.keys(), id => (id, Frozen.of(id)))
   by_asker = Map.of(lists.keys(), asker => {
     (asker, Frozen.of(lists[asker].map(id => askers.get(id) else Frozen.of(id))))
