@@ -1,7 +1,10 @@
 # Notes
 
 ## Open questions
-None.
+- Is a 503 from an overloaded server acceptable for a request to be kept apart, or a deletion? They
+  should be taken "however fast they come", but the server library turns away part of a large burst
+  before our code sees it, and no setting that we tried stops that. Nothing is changed then, and the
+  caller can send it again. README.md has the sizes.
 
 ## What must always hold
 1. Every active client is in one circle within the size limits, or is listed as unplaced.

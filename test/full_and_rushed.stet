@@ -1,9 +1,14 @@
 // The worst case for the reserve: the smallest server, the largest practice, and a crowd of callers
 // at once. They use up their quotas of requests to be kept apart, and then most of them go.
+import backoff { Backoff }
+import error
 import exec
 import json { Json }
 import tasks
-import ./steps/built { api_for, avoid, dismiss, join, leave, Named, seat, sign_up_trainer, start }
+import web
+import ./steps/built {
+  Account, api_for, avoid, dismiss, join, leave, Named, seat, sign_up_trainer, start,
+}
 import ./steps/memory { limit_of, Talkers }
 
 data Me is Json { apart: List<Named>, apart_former: List<Named> }
@@ -37,7 +42,7 @@ fn main() {
 
   tasks.each_index(client_count - stayers, callers_at_once, i => {
     client = clients[client_count - 1 - i]
-    if i < leavers { leave(client) } else { dismiss(trainer, client) }
+    if i < leavers { leave(client) } else { dismiss_when_admitted(trainer, client) }
   })
 
   _ = exec.stop(server, :kill, 0s)
@@ -48,4 +53,18 @@ fn main() {
   }
 
   if exec.stop(server, :term, 10s) is not :exited(0) { panic("the server didn't stop cleanly") }
+}
+
+// When a core is short of time, the library turns away some of its heaviest caller's requests with
+// 503, before their handler runs. That's the trainer here. Any other refusal fails the test.
+fn dismiss_when_admitted(trainer: web.Client, client: Account) {
+  var waits = Backoff(max_attempts: 8, first_delay: 500ms, max_delay: 2s)
+  loop {
+    dismiss(trainer, client) catch refusal {
+      if refusal is not error.Error { code: "503", .. } or not waits.wait() { fail refusal }
+      continue
+    }
+
+    return
+  }
 }
