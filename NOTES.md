@@ -1,11 +1,5 @@
 # Notes
 
-## Open questions
-- Is a 503 from an overloaded server acceptable for a request to be kept apart, or a deletion? They
-  should be taken "however fast they come", but the server library turns away part of a large burst
-  before our code sees it, and no setting that we tried stops that. Nothing is changed then, and the
-  caller can send it again. README.md has the sizes.
-
 ## What must always hold
 1. Every active client is in one circle within the size limits, or is listed as unplaced.
 2. I never share a circle with someone I asked to be kept apart from, even if they come back under the
@@ -27,7 +21,7 @@
 13. I can ask to be kept apart from any other client of my trainer, whichever of us is on a break.
 14. While memory has room, my practice gets a plan every month.
 15. While the reserve lasts, a full memory never stops me from asking to be kept apart, or from deleting
-    my account.
+    my account. An overloaded server may answer 503, and then I send it again.
 
 ## Other rules
 Circles
