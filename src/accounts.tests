@@ -12,6 +12,19 @@ test "a trainer's account outlasts a crash, and keeps its name" with scenarios {
   })
 }
 
+test "logging out ends one session, and leaves the client's other one" with scenarios {
+  with_server(() => {
+    first = new_trainer("tess").new_client("a")
+    second = new_session("a")
+    expect first.api.post("/logout", "").status() == 204
+    for _ in 0..2 {
+      expect first.api.get("/me").status() == 401 and second.api.get("/me").status() == 200
+      kill()
+      start([])
+    }
+  })
+}
+
 // `key` is JSON.
 fn try_signing_up(key: Str?, name: Str = "tess") -> Reply {
   field = key.map(it => ",\"key\":{it}") else ""

@@ -1,5 +1,5 @@
 import server/scenarios { day, move_clock }
-import ./scenes { listed, new_trainer, User, with_server }
+import ./scenes { listed, new_trainer, refusal, User, with_server }
 
 fn order_for(client: User) -> Text { listed(client.api.get("/feed"), "entries", "member.name") }
 
@@ -45,6 +45,17 @@ test "an earlier post waits for seven days, and only for those who may read it" 
     expect feed_for(a) == "c*(wed mon) b() d() e()"
     move_clock(1s)
     expect feed_for(a) == "b() d() e() c(wed)"
+  })
+}
+
+test "a post waits even for a reader who has used up the day's replies" with scenarios {
+  with_server(() => {
+    [a, _, c] = new_trainer("tess").new_circle(1, "a b c") else panic("three")
+    own = a.post("ran")
+    for _ in 0..100 { a.reply(own) }
+    post = c.post("swam")
+    expect feed_for(a) == "c*(swam) b()"
+    expect refusal(a.try_replying(post)) == "429 too_many_replies"
   })
 }
 

@@ -1,9 +1,30 @@
 import tasks
-import server/scenarios { day, move_clock }
+import server/scenarios { becomes_true, day, move_clock, stored_rows }
 import ./scenes { listed, new_trainer, refusal, User, with_server }
 
 fn new_clients(trainer: User, names: Str) -> List<User> {
   names.words().map(name => trainer.new_client(name))
+}
+
+// Each member has two posts, which the next one answers.
+fn enliven(circle: [User]) {
+  for at, author in circle {
+    for _ in 0..2 { circle[(at + 1) % circle.size].reply(author.post("ran")) }
+  }
+}
+
+// A plan's changes in order, as in "place x to 1, swap a to 2 and e to 1".
+fn changes_in(plan: scenarios.Reply) -> Text {
+  changes = List.filled_by(plan.int_at("changes.size"), i => {
+    moves = List.filled_by(plan.int_at("changes.{i}.moves.size"), j => {
+      move = "changes.{i}.moves.{j}"
+      "{plan.text_at("{move}.name")} to {plan.int_at("{move}.to")}"
+    })
+
+    "{plan.text_at("changes.{i}.kind")} {moves.join(" and ")}"
+  })
+
+  changes.join(", ")
 }
 
 test "a plan follows the clients' profiles, and moves nobody until it's approved" with scenarios {
@@ -61,6 +82,23 @@ test "a plan that has been overtaken is stale" with scenarios {
     before = tess.outline()
     expect tess.plan_status() == "stale" and refusal(tess.try_approving(id)) == "409 stale"
     expect tess.outline() == before
+  })
+}
+
+test "a stale plan still lists a deleted client's move, and can be rejected" with scenarios {
+  with_server(() => {
+    tess = new_trainer("tess")
+    [a, b, c] = new_clients(tess, "a b c") else panic("there are three")
+    id = tess.ask_for_plan()
+    tess.dismiss(c)
+    expect becomes_true(1m, () => stored_rows("clients").size == 2)
+
+    latest = tess.api.get("/plans/latest")
+    expect latest.text_at("status") == "stale" and latest.int_at("changes.size") == 1
+    expect listed(latest, "changes.0.moves", "client") == "{a.id} {b.id} {c.id}"
+    expect latest.json_at("changes.0.moves.2.name") == "null"
+    rejected = tess.api.post("/plans/{id}/reject", "")
+    expect rejected.status() == 200 and rejected.text_at("status") == "rejected"
   })
 }
 
@@ -227,10 +265,7 @@ test "a plan doesn't seat a newcomer with her friend, and then move the friend a
     [a, b, c, d] = tess.new_circle(1, "a b c d") else panic("there are four")
     [e, f, g] = tess.new_circle(2, "e f g") else panic("there are three")
     x = tess.new_client("x")
-    for (author, answerer) in [(e, f), (f, g), (g, e)] {
-      for _ in 0..2 { answerer.reply(author.post("ran")) }
-    }
-
+    enliven([e, f, g])
     for client in [a, e, f, g] {
       _ = client.api.put("/me/profile", `{"schedule":[{"day":"mon","time":"morning"}]}`)
     }
@@ -247,5 +282,56 @@ test "a plan doesn't seat a newcomer with her friend, and then move the friend a
     expect tess.try_approving(tess.ask_for_plan()).status() == 200
     expect tess.outline()
       == if standing is :strangers { "b c d, a e f g x /" } else { "a b c d x, e f g /" }
+  })
+}
+
+test "a friendship that's made during a break steers the first plan after it" with scenarios {
+  with_server(() => {
+    tess = new_trainer("tess")
+    (_, d) = (tess.new_circle(1, "a b c"), tess.new_circle(2, "d e f g")[0])
+    x = tess.new_client("x")
+    tess.set_active(x, false)
+    expect x.api.put("/me/profile", `{"goals":["strength"]}`).status() == 200
+    x.befriend(d)
+    d.befriend(x)
+    expect changes_in(tess.api.post("/plans", "")) == ""
+
+    tess.set_active(x, true)
+    made = tess.api.post("/plans", "")
+    expect changes_in(made) == "place x to 2"
+    expect made.json_at("changes.0.moves.0.reasons") == `["unplaced","mutual_friend"]`
+  })
+}
+
+test "a seat that one plan frees is filled by the next" with scenarios {
+  with_server(() => {
+    tess = new_trainer("tess")
+    expect tess.api.put("/limits", `{"min":3,"max":4}`).status() == 200
+    (_, lively) = (tess.new_circle(1, "a b c d"), tess.new_circle(2, "e f g"))
+    enliven(lively)
+    tess.new_client("x").avoid(lively[0])
+    move_clock(day * 15)
+
+    made = tess.api.post("/plans", "")
+    expect changes_in(made) == "move a to 2"
+    expect tess.try_approving(made.text_at("id")).status() == 200
+    expect tess.outline() == "b c d, a e f g / x"
+    expect changes_in(tess.api.post("/plans", "")) == "place x to 1"
+  })
+}
+
+test "an overlooked client leaves a circle of the smallest size once a newcomer takes her place"
+    with scenarios {
+  with_server(() => {
+    tess = new_trainer("tess")
+    [a, b, c] = tess.new_circle(1, "a b c") else panic("there are three")
+    for _ in 0..4 { b.reply(a.post("ran")) }
+    _ = (c.post("hello?"), c.post("anyone?"))
+    enliven(tess.new_circle(2, "d e f g"))
+    move_clock(day * 15)
+    expect changes_in(tess.api.post("/plans", "")) == ""
+
+    _ = tess.new_client("x")
+    expect changes_in(tess.api.post("/plans", "")) == "place x to 1, move c to 2"
   })
 }

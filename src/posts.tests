@@ -76,6 +76,18 @@ test "posts come in pages, and a client may write twenty in a day" with scenario
   })
 }
 
+test "each list takes a limit from 1 to 200" with scenarios {
+  with_server(() => {
+    a = new_trainer("tess").new_circle(1, "a b c")[0]
+    post = a.post("ran")
+    for (limit, status) in [(0, 400), (1, 200), (200, 200), (201, 400)] {
+      expect a.api.get("/posts?limit={limit}").status() == status
+      expect a.api.get("/me/posts?limit={limit}").status() == status
+      expect a.api.get("/posts/{post}/replies?limit={limit}").status() == status
+    }
+  })
+}
+
 test "whatever fails, an acknowledged post is kept and a retry doesn't save it twice"
     with scenarios {
   with_server(() => {
