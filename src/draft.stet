@@ -7,6 +7,8 @@ import ./roster { CircleNumber, Limits }
 // People who move together.
 pub type Party = List<Person>
 
+pub fn split_up(party: Party) -> List<Party> { party.map(person => List.filled(1, person)) }
+
 pub data Circle { number: CircleNumber, members: List<Person>, mood: Mood }
 
 // An empty circle, with the lowest number that the others leave free.
@@ -59,6 +61,11 @@ pub fn Draft.is_newcomer(self, person: Person) -> Bool { @first_homes[person] is
 
 pub fn Draft.newcomers(self) -> List<Person> {
   List.filled_by(@homes.size, person => Person(person)).filter(person => @is_newcomer(person))
+}
+
+// The newcomers who have no seat yet.
+pub fn Draft.left_over(self) -> List<Person> {
+  @newcomers().filter(person => @circle_of(person) is none)
 }
 
 pub fn Draft.circle_of(self, person: Person) -> CircleIndex? { @homes[person] }

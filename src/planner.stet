@@ -1,4 +1,13 @@
-// Proposes a plan. The search uses heuristics, so its answer is checked before it's returned.
+// Proposes a plan, in four steps:
+//
+// 1. matching.stet scores each pair of clients.
+// 2. placing.stet finds circles for the unplaced. Its opening comment lays out its own stages.
+// 3. regrouping.stet helps quiet circles and overlooked clients. It comes after placing, so that
+//    the unplaced have the first call on free seats, and on the few regroupings that a plan may
+//    have.
+// 4. The answer is checked, since those two use heuristics.
+//
+// Both of them edit one draft (draft.stet), which keeps the list of changes.
 import ./draft { Draft }
 import ./matching { Facts, Matches }
 import ./placing
@@ -11,7 +20,7 @@ pub fn propose(facts: Facts, effort: Effort = reuniting.max_effort) -> List<Chan
 
   matches = Matches(facts)
   var draft = Draft(facts, matches)
-  placing.place_unplaced(edit draft, effort)
+  placing.place_newcomers(edit draft, effort)
   regrouping.regroup(edit draft)
   changes = draft.changes()
   if changes.count(change => change.moves.any(move => move.from is not none))

@@ -1,5 +1,5 @@
-// Rearranges a draft's newcomers, so that more of them have seats, and then so that more are with
-// someone they have a tie to: a bond, or a mutual friendship. Nobody else moves.
+// The second stage of placing.stet. It rearranges a draft's newcomers, so that more of them have
+// seats, and then so that more are with someone they have a tie to. Nobody else moves.
 //
 // If no newcomer is to be kept apart from anyone, all who fit end up with seats. Someone is left
 // over only when every circle is full. Then all those left over start a new one, and the other

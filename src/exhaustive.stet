@@ -1,7 +1,8 @@
-// Finds the best of all the ways to seat a few newcomers, without moving anyone else.
+// The third stage of placing.stet. It finds the best of all the ways to seat a few newcomers,
+// without moving anyone else.
 import ./draft { Circle, Draft, new_circle }
 import ./matching { Person }
-import ./reuniting { merit, ties_to }
+import ./reuniting { ties_to }
 
 const max_newcomers = 10  // The work triples with each one.
 
@@ -14,16 +15,10 @@ const seat_points = 100_000_000_000
 const bond_points = 100_000_000
 const friendship_points = 100_000
 
-// Returns none if there are too many newcomers, or if no seating has more merit than `found`. The
-// draft's own circles keep their positions.
-pub fn better_than(draft: Draft, found: [Circle]) -> List<Circle>? {
-  if draft.newcomers().size > max_newcomers { return none }
-  best = best_seating(draft)
-  if merit(draft, best) > merit(draft, found) { best } else { none }
-}
-
-fn best_seating(draft: Draft) -> List<Circle> {
+// Returns none if there are too many newcomers. The draft's own circles keep their positions.
+pub fn best_seating(draft: Draft) -> List<Circle>? {
   newcomers = draft.newcomers()
+  if newcomers.size > max_newcomers { return none }
   parties = List.filled_by(1 << newcomers.size, group => members_of(group, newcomers))
   party_points = parties.map(party => points_within(draft, party))
   var hosts = copy draft.circles
