@@ -87,7 +87,7 @@ pub fn Draft.may_move(self, person: Person) -> Bool {
     and activity.is_settled(seat, @facts.now)
 }
 
-// Whether any of this company comes from outside the person's circle, and is their friend or bond.
+// Whether any of this company comes from outside the person's circle, and has a tie to them.
 pub fn Draft.is_joined_by(self, person: Person, company: [Person]) -> Bool {
   company.any(it => @first_homes[it] != @first_homes[person] and @matches.are_tied(person, it))
 }

@@ -2,18 +2,18 @@
 // without moving anyone else.
 import ./draft { Circle, Draft, new_circle }
 import ./matching { Person }
-import ./reuniting { ties_to }
 
 const max_newcomers = 10  // The work triples with each one.
 
 // Some of the newcomers, with a bit for each.
 type Group = Int
 
-// Each of these counts for more than ten newcomers can get from all that's below it. The points for
-// how well a circle suits them come last.
-const seat_points = 100_000_000_000
-const bond_points = 100_000_000
-const friendship_points = 100_000
+// These turn the order of `reuniting.Merit` into one number that can be added up. Each outweighs
+// what ten newcomers can get from all that's below it. The points from matching.stet, for how well
+// a circle suits them, come last.
+const seat_weight = 100_000_000_000
+const bond_weight = 100_000_000
+const friendship_weight = 100_000
 
 // Returns none if there are too many newcomers. The draft's own circles keep their positions.
 pub fn best_seating(draft: Draft) -> List<Circle>? {
@@ -84,8 +84,8 @@ fn points_within(draft: Draft, party: [Person]) -> Int? {
   if draft.matches.clash(party, party) { return none }
   var points = 0
   for at, person in party {
-    points += seat_points
-      + tie_points(draft, person, party[..at])
+    points += seat_weight
+      + tie_weight(draft, person, party[..at])
       + draft.matches.fit(person, party)
   }
 
@@ -96,14 +96,14 @@ fn points_within(draft: Draft, party: [Person]) -> Int? {
 fn points_for_joining(draft: Draft, host: Circle, newcomers: [Person]) -> List<Int?> {
   var points: List<Int?> = [0]
   for person in newcomers {
-    own = draft.appeal(host, [person]).map(it => it + tie_points(draft, person, host.members))
+    own = draft.appeal(host, [person]).map(it => it + tie_weight(draft, person, host.members))
     points.append(points.map(others => (try others) + (try own)))
   }
 
   points
 }
 
-fn tie_points(draft: Draft, person: Person, mates: [Person]) -> Int {
-  ties = ties_to(draft, [person], mates)
-  ties.bonds * bond_points + ties.friendships * friendship_points
+fn tie_weight(draft: Draft, person: Person, mates: [Person]) -> Int {
+  ties = draft.matches.ties_to([person], mates)
+  ties.bonds * bond_weight + ties.friendships * friendship_weight
 }

@@ -33,10 +33,20 @@ pub data Pair {
   are_apart: Bool = false,
 }
 
-fn Pair.tie(self) -> Int {
+// The points for how well the two know each other.
+fn Pair.closeness(self) -> Int {
   Int(@answers)
     + (if @are_friends { friend_points } else { 0 })
     + (if @are_bonded { bond_points } else { 0 })
+}
+
+// A *tie* is a bond or a mutual friendship. One bond counts for more than any number of
+// friendships.
+pub data Ties is Ordered { bonds: Int = 0, friendships: Int = 0 }
+
+pub fn Ties.add(edit self, pair: Pair) {
+  @bonds += Int(pair.are_bonded)
+  @friendships += Int(pair.are_friends)
 }
 
 pub type Matches { pub readonly ids: List<Text>, pairs: List<List<Pair>> }
@@ -118,25 +128,35 @@ pub fn Matches.people(self, is_wanted: fn(Str) -> Bool) -> List<Person> {
 
 pub fn Matches.pair(self, one: Person, other: Person) -> Pair { @pairs[one][other] }
 
-// Whether two people are mutual friends, or have a bond.
 pub fn Matches.are_tied(self, one: Person, other: Person) -> Bool {
   pair = @pair(one, other)
   pair.are_friends or pair.are_bonded
 }
 
+// The ties between a party and the others in a group.
+pub fn Matches.ties_to(self, party: [Person], group: [Person]) -> Ties {
+  var ties = Ties {}
+  for other in group {
+    if party.has(other) { continue }
+    for one in party { ties.add(@pair(one, other)) }
+  }
+
+  ties
+}
+
 // How well someone suits the others in a group. Likeness is averaged, so that a large circle isn't
-// favored, and ties are added up, so that a friend counts for as much in any circle.
+// favored, and closeness is added up, so that a friend counts for as much in any circle.
 pub fn Matches.fit(self, person: Person, group: [Person]) -> Int {
-  var likeness = 0, ties = 0, others = 0
+  var likeness = 0, closeness = 0, others = 0
   for other in group {
     if other == person { continue }
     pair = @pair(person, other)
     likeness += Int(pair.schedule) + Int(pair.goals)
-    ties += pair.tie()
+    closeness += pair.closeness()
     others += 1
   }
 
-  if others == 0 { 0 } else { likeness / others + ties }
+  if others == 0 { 0 } else { likeness / others + closeness }
 }
 
 pub fn Matches.party_fit(self, party: [Person], group: [Person]) -> Int {

@@ -5,16 +5,8 @@
 // over only when every circle is full. Then all those left over start a new one, and the other
 // circles spare whatever newcomers they can, which falls short only if there are too few in all.
 import ./draft { Circle, CircleIndex, Draft, mood_points, new_circle }
-import ./matching { Pair, Person }
+import ./matching { Person, Ties }
 import ./roster { CircleNumber }
-
-// A bond counts for more than any number of friendships.
-pub data Ties is Ordered { bonds: Int = 0, friendships: Int = 0 }
-
-fn Ties.add(edit self, pair: Pair) {
-  @bonds += Int(pair.are_bonded)
-  @friendships += Int(pair.are_friends)
-}
 
 // How much more a search may try. Each move that it tries costs one for every client, since it goes
 // through all of the circles. It's counted and not timed, so a busy machine makes the same plan.
@@ -78,15 +70,15 @@ fn with_more_ties(
   party = draft.matches.parties(newcomers_in(draft, home)).first_where(it => it.has(person))
     else panic("each newcomer is in a party")
   effort -= party.size * draft.matches.ids.size
-  at_home = ties_to(draft, party, home.members)
-  hosts = circles.filter(host => ties_to(draft, party, host.members) > at_home)
+  at_home = draft.matches.ties_to(party, home.members)
+  hosts = circles.filter(host => draft.matches.ties_to(party, host.members) > at_home)
   if best_among(draft, circles, party, hosts, edit effort) is some(better) { return better }
 
   // Two who each have nobody may yet meet in a third circle.
   if not is_alone(draft, circles, person) { return none }
   for other in draft.newcomers() {
     if effort <= 0 { break }
-    if ties_to(draft, [person], [other]) > Ties {}
+    if draft.matches.ties_to([person], [other]) > Ties {}
         and is_alone(draft, circles, other)
         and best_anywhere(draft, circles, [person, other], edit effort) is some(better) {
       return better
@@ -228,7 +220,7 @@ fn readiest_to_leave(
 
   able.min_by(person => {
     could_stay = not draft.matches.clash([person], party)
-    (could_stay, ties_to(draft, [person], members), draft.matches.fit(person, members))
+    (could_stay, draft.matches.ties_to([person], members), draft.matches.fit(person, members))
   })
 }
 
@@ -251,7 +243,7 @@ fn readiest_to_join(
     for person in newcomers_in(draft, home) {
       if party.has(person) or draft.matches.clash([person], members) { continue }
       loss = draft.matches.fit(person, home.members) - draft.matches.fit(person, members)
-      spare.push((ties_to(draft, [person], home.members), loss, person))
+      spare.push((draft.matches.ties_to([person], home.members), loss, person))
     }
   }
 
@@ -272,16 +264,6 @@ fn newcomers_in(draft: Draft, circle: Circle) -> List<Person> {
 
 // Whether someone has a seat, but no tie to anyone beside them.
 fn is_alone(draft: Draft, circles: [Circle], person: Person) -> Bool {
-  circle_of(circles, person) is some(home) and ties_to(draft, [person], home.members) == Ties {}
-}
-
-// The ties between a party and the others in a group.
-pub fn ties_to(draft: Draft, party: [Person], group: [Person]) -> Ties {
-  var ties = Ties {}
-  for other in group {
-    if party.has(other) { continue }
-    for one in party { ties.add(draft.matches.pair(one, other)) }
-  }
-
-  ties
+  circle_of(circles, person) is some(home)
+    and draft.matches.ties_to([person], home.members) == Ties {}
 }
