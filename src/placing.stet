@@ -13,10 +13,11 @@
 // The first three only work out a *seating*, which is a list of circles that begins with the
 // draft's own. It's `adopt` that turns a seating into the draft's changes.
 import ./borrowing
+import ./budget { Effort }
 import ./draft { Circle, Draft }
 import ./exhaustive
 import ./greedy
-import ./reuniting { Effort, merit }
+import ./reuniting { merit }
 
 // How many end up with seats is only known after borrowing: those whom the best seating leaves over
 // may be the hardest to borrow for, and sparing someone's friend may cost a seat. So this tries

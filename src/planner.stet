@@ -8,14 +8,14 @@
 // 4. The answer is checked, since those two use heuristics.
 //
 // Both of them edit one draft (draft.stet), which keeps the list of changes.
+import ./budget { Effort }
 import ./draft { Draft }
 import ./matching { Facts, Matches }
 import ./placing
 import ./plan { Change }
 import ./regrouping
-import ./reuniting { Effort }
 
-pub fn propose(facts: Facts, effort: Effort = reuniting.max_effort) -> List<Change> {
+pub fn propose(facts: Facts, effort: Effort = budget.max_effort) -> List<Change> {
   claim result.count(change => change.moves.any(move => move.from is not none)) <= 3
 
   matches = Matches(facts)

@@ -4,31 +4,23 @@
 // If no newcomer is to be kept apart from anyone, all who fit end up with seats. Someone is left
 // over only when every circle is full. Then all those left over start a new one, and the other
 // circles spare whatever newcomers they can, which falls short only if there are too few in all.
+import ./budget { Budget, Effort }
 import ./draft { Circle, CircleIndex, Draft, mood_points, new_circle }
 import ./matching { Person, Ties }
 import ./roster { CircleNumber }
 
-// How much more a search may try. Each move that it tries costs one for every client, since it goes
-// through all of the circles. It's counted and not timed, so a busy machine makes the same plan.
-pub type Effort = Int
-
-pub const max_effort: Effort = 700_000_000  // about two seconds
-
-// When that's spent, the search goes on for seats alone. With nobody to keep apart, seating all who
-// fit takes a small part of this.
-const extra_for_seats: Effort = 200_000_000
-
 // Returns the draft's circles as they should be. Those that it didn't form keep their positions.
-pub fn reunite(draft: Draft, allowed: Effort) -> List<Circle> {
-  var circles = copy draft.circles, effort = allowed
+pub fn reunite(draft: Draft, effort: Effort) -> List<Circle> {
+  var circles = copy draft.circles, budget = Budget(effort, draft.matches.ids.size)
 
   // This ends, because each change raises the merit.
   loop {
     before = merit(draft, circles)
     for person in draft.newcomers() {
       found = match circle_of(circles, person) {
-        none if effort > -extra_for_seats => best_anywhere(draft, circles, [person], edit effort)
-        some(home) if effort > 0 => with_more_ties(draft, circles, person, home, edit effort)
+        none if budget.may_seek_seats() => best_anywhere(draft, circles, [person], edit budget)
+        some(home) if budget.may_seek_ties() =>
+          with_more_ties(draft, circles, person, home, edit budget)
         else => none
       }
 
@@ -65,22 +57,22 @@ fn with_more_ties(
   circles: [Circle],
   person: Person,
   home: Circle,
-  edit effort: Effort,
+  edit budget: Budget,
 ) -> List<Circle>? {
   party = draft.matches.parties(newcomers_in(draft, home)).first_where(it => it.has(person))
     else panic("each newcomer is in a party")
-  effort -= party.size * draft.matches.ids.size
+  budget.spend(moves: party.size)
   at_home = draft.matches.ties_to(party, home.members)
   hosts = circles.filter(host => draft.matches.ties_to(party, host.members) > at_home)
-  if best_among(draft, circles, party, hosts, edit effort) is some(better) { return better }
+  if best_among(draft, circles, party, hosts, edit budget) is some(better) { return better }
 
   // Two who each have nobody may yet meet in a third circle.
   if not is_alone(draft, circles, person) { return none }
   for other in draft.newcomers() {
-    if effort <= 0 { break }
+    if not budget.may_seek_ties() { break }
     if draft.matches.ties_to([person], [other]) > Ties {}
         and is_alone(draft, circles, other)
-        and best_anywhere(draft, circles, [person, other], edit effort) is some(better) {
+        and best_anywhere(draft, circles, [person, other], edit budget) is some(better) {
       return better
     }
   }
@@ -93,10 +85,10 @@ fn best_anywhere(
   draft: Draft,
   circles: [Circle],
   party: [Person],
-  edit effort: Effort,
+  edit budget: Budget,
 ) -> List<Circle>? {
   hosts = circles + [new_circle(circles)]
-  best_among(draft, hosts, party, hosts, edit effort)
+  best_among(draft, hosts, party, hosts, edit budget)
 }
 
 // The best way to seat a party in one of the hosts, or none if it's no better than what there is.
@@ -105,13 +97,13 @@ fn best_among(
   circles: [Circle],
   party: [Person],
   hosts: [Circle],
-  edit effort: Effort,
+  edit budget: Budget,
 ) -> List<Circle>? {
   if draft.matches.clash(party, party) { return none }
   left_over = without_seats(draft, circles).filter(person => not party.has(person))
   var best: List<Circle>? = none, best_gain = (Merit {}, 0)
   for host in hosts {
-    after = seat_together(draft, circles, party, left_over, host.number, edit effort) else continue
+    after = seat_together(draft, circles, party, left_over, host.number, edit budget) else continue
     gain = gain_from(draft, circles, after) else continue
     if gain > best_gain { (best, best_gain) = (after, gain) }
   }
@@ -161,9 +153,9 @@ fn seat_together(
   party: [Person],
   left_over: [Person],
   number: CircleNumber,
-  edit effort: Effort,
+  edit budget: Budget,
 ) -> List<Circle>? {
-  effort -= draft.matches.ids.size
+  budget.spend(moves: 1)
   var after = copy circles, unseated = List<Person>()
   host = after.find_where(circle => circle.number == number) else panic("the host is a circle")
   unseat(edit after, party)
@@ -171,7 +163,7 @@ fn seat_together(
 
   while after[host].members.size > draft.limits.max
       or draft.matches.clash(party, after[host].members) {
-    effort -= draft.matches.ids.size
+    budget.spend(moves: 1)
     leaver = try readiest_to_leave(draft, after, host, party)
     unseat(edit after, [leaver])
     unseated.push(leaver)
@@ -181,7 +173,7 @@ fn seat_together(
   unseated.extend(left_over)
   for at in 0..after.size {
     while not draft.can_stand(after[at].members) {
-      effort -= draft.matches.ids.size
+      budget.spend(moves: 1)
       if readiest_to_join(draft, after, at, party, unseated) is some(joiner) {
         unseat(edit after, [joiner])
         unseated.retain(it => it != joiner)
