@@ -1,6 +1,6 @@
 // The stored data: its rows, its tables and the plain ways to read them. The changes that take more
 // than one table are in the parts, and so are the rules that every change has to follow.
-part state/accounts, state/breaks, state/indexes, state/rules, state/seats
+part state/accounts, state/breaks, state/indexes, state/proved_rules, state/rules, state/seats
 
 import server/saved_state { Tx }
 import server/store
