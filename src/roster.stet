@@ -1,5 +1,8 @@
 // Who is in which circle, for one trainer. The fields are private, so the claims below hold for
-// every roster that the program ever saves.
+// every roster that the program ever saves. How one is saved, and read from an earlier release's
+// data, is in roster/saved.stet.
+part proofs/roster, roster/saved
+
 import json { Json }
 import server/store
 import ./requests { Requests }
@@ -57,7 +60,7 @@ pub type Roster {
     }
   }
 
-  // A seat is dated by the change that gave it. `moving_exposes_nothing` rests on these two.
+  // A seat is dated by the change that gave it. proofs/roster.stet goes on from these two.
   claim every _, seat in @seats { seat.since_version <= @version }
   claim every method { @follows(old self) }
 
@@ -66,87 +69,6 @@ pub type Roster {
     (@version == old @version)
       == every client: Text { @seats.get(client) == (old @seats).get(client) }
   }
-
-pub Roster is store.Row {
-  version = 3
-
-  fn upgrade(take old: RosterV2) -> Roster {
-    RosterV2 { limits, active, seats, apart, version } = take old
-    Roster { limits, active, seats, version, apart: Requests.of(apart) }
-  }
-}
-
-// A roster as it used to be saved, with an id written out for each request to be kept apart.
-type RosterV2 {
-  limits: Limits = Limits { min: 3, max: 6 },
-  active: Set<Text> = Set(),
-  seats: Map<Text, Seat> = Map(),
-  version: Size = 0,
-  apart: Map<Text, List<Text>> = Map(),
-}
-  claim every client, _ in @seats { @active.has(client) }
-
-  claim every _, seat in @seats {
-    @limits.min <= @seats.values().count(other => other.circle == seat.circle) <= @limits.max
-  }
-
-  claim every asker, others in @apart {
-    every other in others {
-      if @seats.get(asker) is some(seat) { @seats.get(other)?.circle != seat.circle }
-    }
-  }
-
-  claim every _, seat in @seats { seat.since_version <= @version }
-
-pub RosterV2 is store.Row {
-  version = 2
-
-  fn upgrade(take old: RosterV1) -> RosterV2 {
-    RosterV1 { limits, active, seats, apart, version } = take old
-    RosterV2 { limits, active, seats, version, apart: by_asker(active, apart) }
-  }
-}
-
-// As it was saved before that, with a pair for each request.
-type RosterV1 {
-  limits: Limits = Limits { min: 3, max: 6 },
-  active: Set<Text> = Set(),
-  seats: Map<Text, Seat> = Map(),
-  apart: Set<(Text, Text)> = Set(),
-  version: Size = 0,
-}
-  claim every client, _ in @seats { @active.has(client) }
-
-  claim every _, seat in @seats {
-    @limits.min <= @seats.values().count(other => other.circle == seat.circle) <= @limits.max
-  }
-
-  claim every pair in @apart {
-    if @seats.get(pair.0) is some(one) and @seats.get(pair.1) is some(other) {
-      one.circle != other.circle
-    }
-  }
-
-  claim every _, seat in @seats { seat.since_version <= @version }
-
-pub RosterV1 is store.Row
-
-fn by_asker(active: Set<Text>, requests: Set<(Text, Text)>) -> Map<Text, List<Text>> {
-  claim every pair: (Text, Text) {
-    requests.has(pair) == (result.get(pair.0)?.has(pair.1) == true)
-  }
-
-  var apart = Map.of(active.keys(), client => (client, List<Text>()))
-  for request in requests {
-    invariant every pair: (Text, Text) {
-      (requests.has(pair) and not _rest.has(pair)) == (apart.get(pair.0)?.has(pair.1) == true)
-    }
-
-    apart.get_or_insert(request.0, []).push(request.1)
-  }
-
-  apart
-}
 
 pub fn Roster.new() -> Roster { Roster {} }
 
@@ -233,19 +155,6 @@ pub fn Roster.follows(self, before: Roster) -> Bool {
   @version >= before.version and @seats.all((client, seat) => {
     before.seats.get(client) == seat or seat.since_version > before.version
   })
-}
-
-// No change gives anyone a seat from before a post. history.stet goes on to the seats that have
-// ended.
-pub proof fn moving_exposes_nothing(before: Roster, after: Roster, reader: Str, post: Audience) {
-  require after.follows(before) and post.version <= before.version
-  claim if after.has_stayed_since(reader, post) { before.has_stayed_since(reader, post) }
-}
-
-// Nor does any series of changes.
-pub proof fn changes_add_up(first: Roster, second: Roster, third: Roster) {
-  require second.follows(first) and third.follows(second)
-  claim third.follows(first)
 }
 
 // A client who wasn't active starts as unplaced.
@@ -546,45 +455,6 @@ fn Roster.seat_in(self, circle: CircleNumber, client: Str, now: Moment) -> Seat 
 
 fn size_of(seats: Map<Text, Seat>, circle: CircleNumber) -> Int {
   seats.count((_, seat) => seat.circle == circle)
-}
-
-proof fn size_is_count_of_clients(
-  seats: Map<Text, Seat>,
-  clients: Set<Text>,
-  circle: CircleNumber,
-) {
-  require every client, _ in seats { clients.has(client) }
-  claim size_of(seats, circle) == clients.keys().count(it => seats.get(it)?.circle == circle)
-
-  entries = seats.entry_list().filter(it => it.value.circle == circle)
-  members = clients.keys().filter(it => seats.get(it)?.circle == circle)
-  pigeonhole(entries, it => it.key, members)
-  pigeonhole(members, it => it, entries.map(it => it.key))
-}
-
-proof fn one_more_is_allowed(roster: Roster, moves: [Move], client: Text, circle: CircleNumber) {
-  require roster.active.has(client) and not roster.seats.has(client)
-  require moves.size == 1 and moves[0].client == client and moves[0].to == circle
-  claim roster.allows(moves) == roster.has_place_for(client, circle)
-
-  prove every it: Text {
-    roster.destination(moves, it)
-      == if it == client { some(circle) } else { roster.seats.get(it)?.circle }
-  }
-
-  at = roster.active.keys().find(client) else return
-  prove every number: CircleNumber {
-    roster.active.keys().count(it => roster.destination(moves, it) == number)
-      == size_of(roster.seats, number) + Int(number == circle)
-  } by {
-    size_is_count_of_clients(roster.seats, roster.active, number)
-    count_differs_at(
-      roster.active.keys(),
-      at,
-      it => roster.destination(moves, it) == number,
-      it => roster.seats.get(it)?.circle == number,
-    )
-  }
 }
 
 fn are_within(seats: Map<Text, Seat>, limits: Limits) -> Bool {
