@@ -63,11 +63,9 @@ pub fn Matches.new(facts: Facts) -> Matches {
     edit_pair(edit pairs, facts.roster, one, other, pair => { pair.are_friends = true })
   }
 
-  for asker, others in facts.roster.apart.by_asker {
-    for other in others {
-      edit_pair(edit pairs, facts.roster, asker, other, pair => { pair.are_apart = true })
-    }
-  }
+  facts.roster.apart.each((asker, other) => {
+    edit_pair(edit pairs, facts.roster, asker, other, pair => { pair.are_apart = true })
+  })
 
   for (one, other), count in facts.activity.answers {
     edit_pair(edit pairs, facts.roster, one, other, pair => {

@@ -40,10 +40,7 @@ pub type Roster {
   pub readonly active: Set<Text> = Set(),
   pub readonly seats: Map<Text, Seat> = Map(),  // An active client with no seat is unplaced.
   pub readonly version: Size = 0,               // It goes up just when the seats change.
-
-  // When memory is full, the store only takes a change that adds about 2 KB or less. So a client
-  // has their entry from the start, and a request enlarges nothing but their own short list.
-  pub readonly apart: Requests = Requests {},
+  pub readonly apart: Requests = Requests(),
 }
   // Only an active client is in a circle.
   claim every client, _ in @seats { @active.has(client) }
@@ -114,18 +111,14 @@ pub fn Roster.circles(self) -> List<CircleNumber> {
 }
 
 // The people that this client has asked to be kept apart from.
-pub fn Roster.avoided_by(self, asker: Str) -> List<Text> {
-  @apart.by_asker.get(asker).map(others => others.map(it => copy it.value)) else []
-}
+pub fn Roster.avoided_by(self, asker: Str) -> List<Text> { @apart.made_by(asker) }
 
-pub fn Roster.avoids(self, asker: Str, other: Str) -> Bool {
-  @apart.by_asker.get(asker) is some(others) and others.any(it => it.value == other)
-}
+pub fn Roster.avoids(self, asker: Str, other: Str) -> Bool { @apart.has(asker, other) }
 
 pub fn Roster.is_avoided(self, client: Str) -> Bool {
   claim result == any _, others in @apart.by_asker { others.any(it => it.value == client) }
 
-  @apart.by_asker.any((_, others) => others.any(it => it.value == client))
+  @apart.any((_, other) => other == client)
 }
 
 // Whom this client would be writing to now.
@@ -174,7 +167,7 @@ pub fn Roster.activate(edit self, client: Str) {
   }
 
   @active.add(client)
-  if not @apart.by_asker.has(client) { @apart.by_asker[client] = Frozen.of([]) }
+  @apart.add_asker(client)
 }
 
 // Whether the circle would be within the limits with this client too, and has nobody who is to be
@@ -234,30 +227,14 @@ pub fn Roster.admit(edit self, client: Str, namesakes: [Text]) {
     @active.has(other) == ((old @active).has(other) or other == client)
   }
 
-  claim every asker, others in (old @apart).by_asker {
-    every other in others {
-      @avoids(asker, if namesakes.has(other) { client } else { other })
-    }
-  }
-
+  claim @apart.are_passed_on(old @apart, namesakes, client)
   claim every asker, others in @apart.by_asker {
     ((old @apart).by_asker.has(asker) or asker == client) and every other in others {
       other == client or ((old self).avoids(asker, other) and not namesakes.has(other))
     }
   }
 
-  id = @apart.shared(client)
-  @apart.by_asker = Map.of(@apart.by_asker.keys(), asker => {
-    (
-      asker,
-      Frozen.of(@apart.by_asker[asker].map(it => if namesakes.has(it.value) {
-        copy id
-      } else {
-        copy it
-      })),
-    )
-  })
-
+  @apart.pass_on(namesakes, client)
   @activate(client)
 }
 
@@ -286,7 +263,7 @@ pub fn Roster.forget(edit self, client: Str) {
   }
 
   @deactivate(client)
-  @apart.by_asker.swap_remove(client)
+  @apart.remove_asker(client)
 }
 
 // Takes a client out of their circle, and closes the circle if that leaves it too small.
@@ -332,10 +309,7 @@ pub fn Roster.keep_apart(edit self, asker: Str, other: Str) {
   }
 
   if @circle_of(asker) == @circle_of(other) { @unseat(asker) }
-  if not @avoids(asker, other) {
-    id = @apart.shared(other)
-    @apart.by_asker.get_or_insert(asker, Frozen.of([])).edit_value(it => it.push(id))
-  }
+  @apart.add(asker, other)
 }
 
 // Withdraws the asker's request. One that the other person has made still stands.
@@ -344,9 +318,7 @@ pub fn Roster.allow_together(edit self, asker: Str, other: Str) {
     (old @apart).by_asker.has(client) and every it in others { (old self).avoids(client, it) }
   }
 
-  if edit @apart.by_asker.get(asker) is some(others) {
-    others = Frozen.of(others.filter(it => it.value != other))
-  }
+  @apart.withdraw(asker, other)
 }
 
 pub fn Roster.set_limits(edit self, limits: Limits) {
@@ -436,12 +408,7 @@ pub fn Roster.regroup(edit self, moves: [Move], now: Moment) {
   }
 
   if not are_within(seats, @limits) { fail Refusal.circle_size }
-  if @apart.by_asker.any(
-    (asker, others) => others.any(other => share_a_circle(seats, asker, other))
-  ) {
-    fail Refusal.kept_apart
-  }
-
+  if @apart.any((asker, other) => share_a_circle(seats, asker, other)) { fail Refusal.kept_apart }
   if seats == @seats { return }
   @seats = seats
   @version += 1

@@ -21,11 +21,7 @@ pub fn State.add_client(edit self, id: Str, client: Client, namesakes: [Text]) {
   claim @rosters.differs_only_at(old @rosters, client.practice)
   claim (old @rosters).row(client.practice) is some(earlier)
     and @rosters.row(client.practice) is some(later)
-    and every asker, others in earlier.apart.by_asker {
-      every other in others {
-        later.avoids(asker, if namesakes.has(other) { id } else { other })
-      }
-    }
+    and later.apart.are_passed_on(earlier.apart, namesakes, id)
 
   @clients.insert(id, client)
   @edit_roster(client.practice, roster => roster.admit(id, namesakes))

@@ -7,11 +7,11 @@ part of state
 pub spec fn State.has_sound_rosters(self) -> Bool {
   every practice, roster in @rosters.contents() {
     (every id in roster.active { @is_client_of(practice, id) })
-      and (every asker, others in roster.apart.by_asker {
-        @is_client_of(practice, asker) and every other in others {
-          @is_client_of(practice, other) or @former_clients.row((practice, other)) is not none
-        }
-      })
+      and roster.apart.name_only(
+        askers: id => @is_client_of(practice, id),
+        others: id => @is_client_of(practice, id)
+          or @former_clients.row((practice, id)) is not none,
+      )
   }
 }
 

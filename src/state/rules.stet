@@ -211,14 +211,12 @@ fn requests_stand(before: State, after: State, user: Str) -> Bool {
   is_joining = joins(before, after, user)
   after.rosters.all_changes(before.rosters, (practice, was, now) => {
     earlier = was else return true
-    earlier.apart.by_asker.all((asker, others) => {
-      later = now else return others.is_empty()
-      asker == user or later.apart.by_asker.get(asker) == others or others.all(other => {
-        later.avoids(asker, other)
-          or (is_joining
-            and before.former_clients.has((practice, other))
-            and later.avoids(asker, user))
-      })
+    later = now else return earlier.apart.is_empty()
+    earlier.apart.are_kept_in(later.apart, may_end: (asker, other) => {
+      asker == user
+        or (is_joining
+          and before.former_clients.has((practice, other))
+          and later.avoids(asker, user))
     })
   })
 }
