@@ -4,6 +4,7 @@ import json { Json }
 import server/http { Request, Response, SignedIn }
 import server/verbs { Verbs }
 import ./access
+import ./memory
 import ./people { Named }
 import ./roster { CircleNumber, Limits, Move, Refusal }
 import ./state { database, State }
@@ -58,13 +59,12 @@ fn move_clients(caller: SignedIn<Text>, request: Request, wanted: WantedMoves) -
   })
 
   error.check(Set.of(moves.map(move => move.client)).size == moves.size, "a client is listed twice")
-  database.write(request, caller, (state, tx) => {
+  memory.write_even_if_full(request, caller, (state, tx) => {
     practice = access.trainer(state, tx.user_id).practice
     state.edit_roster(practice, roster => roster.regroup(moves, tx.now)) catch e {
       fail error_for(e)
     }
 
-    tx.allow_when_full()  // The seats that end take a little room.
     http.json_of(200, view(state, practice))
   })
 }

@@ -3,6 +3,7 @@ import json { Json }
 import server/http { Request, Response, SignedIn }
 import server/verbs { Verbs }
 import ./access
+import ./memory
 import ./people { Named }
 import ./profile { Profile }
 import ./roster { CircleNumber, Roster }
@@ -56,11 +57,10 @@ fn list(caller: SignedIn<Text>, request: Request) -> ClientsView {
 data Activation is Json { active: Bool }
 
 fn set_active(caller: SignedIn<Text>, request: Request, id: Str, wanted: Activation) -> Response {
-  database.write(request, caller, (state, tx) => {
+  memory.write_even_if_full(request, caller, (state, tx) => {
     me = access.trainer(state, tx.user_id)
     me.check_is_own_client(state, tx, id)
     if wanted.active { state.end_break(id, tx.now) } else { state.begin_break(id) }
-    tx.allow_when_full()  // A break and its seats take a little room.
     http.json_of(200, view(state, state.roster(me.practice), id))
   })
 }

@@ -29,7 +29,7 @@ data Confirmation is Json { password: account.Password }
 
 fn leave(caller: SignedIn<Text>, request: Request, form: Confirmation) -> Response {
   members.confirm_password(request, caller, form.password, database)
-  memory.write_from_reserve(request, caller, (state, tx) => {
+  memory.write_urgently(request, caller, (state, tx) => {
     user = copy tx.user_id
     if state.clients.has(user) {
       state.retire_client(user)
@@ -38,7 +38,6 @@ fn leave(caller: SignedIn<Text>, request: Request, form: Confirmation) -> Respon
     }
 
     members.remove_account(edit tx, user, members.as_self(), database)
-    tx.allow_when_full()
     http.empty(204)
   })
 }
@@ -56,12 +55,11 @@ fn close_practice(edit state: State, practice: Str) {
 }
 
 fn dismiss(caller: SignedIn<Text>, request: Request, id: Str) -> Response {
-  memory.write_from_reserve(request, caller, (state, tx) => {
+  memory.write_urgently(request, caller, (state, tx) => {
     me = access.trainer(state, tx.user_id)
     me.check_is_own_client(state, tx, id)
     state.retire_client(id)
     members.remove_account(edit tx, id, members.allowed_by_app(), database)
-    tx.allow_when_full()
     http.empty(204)
   })
 }

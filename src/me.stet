@@ -125,7 +125,7 @@ fn remove_friend(caller: SignedIn<Text>, request: Request, id: Str) -> Response 
 }
 
 fn keep_apart(caller: SignedIn<Text>, request: Request, id: Str) -> Response {
-  memory.write_from_reserve(request, caller, (state, tx) => {
+  memory.write_urgently(request, caller, (state, tx) => {
     me = access.client(state, tx.user_id)
     me.check_is_other_client(state, tx, id)
     state.edit_roster(me.practice, roster => roster.keep_apart(me.id, id))
@@ -133,7 +133,6 @@ fn keep_apart(caller: SignedIn<Text>, request: Request, id: Str) -> Response {
       fail error.conflict("you have named too many people", code: "too_many_apart")
     }
 
-    tx.allow_when_full()  // Someone's safety can't wait for room.
     http.empty(204)
   })
 }

@@ -1,4 +1,16 @@
 // What the server does about its memory limit, beyond what the library does.
+//
+// The store refuses most writes at 75% of the limit, and keeps the room from there to 77% as a
+// reserve for small ones. A route chooses how to write by what should happen to it then:
+//
+// - `database.write` suits most routes. It gets 507 at 75%.
+// - `write_unless_full` is for rows that pile up without end, as posts and replies do. It gets 507
+//   sooner, so that they leave room for the rest.
+// - `write_even_if_full` is for a change that only adds a few small rows to record what it did, as
+//   a move or a break does. It uses the reserve, and gets 507 if there's no room there at that
+//   moment.
+// - `write_urgently` is for what someone's safety or privacy depends on, which is a request to be
+//   kept apart or deleting an account. It uses the reserve too, and waits for room there.
 import backoff { Backoff }
 import error
 import runtime
@@ -6,7 +18,7 @@ import semaphore { Semaphore }
 import settings
 import tasks
 import server/http { Request, Response, SignedIn }
-import server/saved_state
+import server/saved_state { Tx }
 import ./state { database, State }
 
 // Below this, the library sets no memory aside for checking a password.
@@ -42,16 +54,18 @@ fn no_room() -> error.Error {
   error.new(507, "memory is full, so nothing was saved", code: "memory")
 }
 
-// The store's own reserve is from 75% to 77% of the limit, and each open request takes some 60 KB
-// of it. Stopping here leaves enough for as many requests as the server lets in at once.
+// Each open request takes some 60 KB of the reserve. Stopping posts here, short of the store's 75%,
+// leaves enough for as many requests as the server lets in at once.
 const full_percent = 72
 
-// Like `database.write`, for the posts and replies that fill memory in the end.
 pub inline fn write_unless_full(
   request: Request,
   caller: SignedIn<Text>,
   change: saved_state.Edit<State, Response>,
 ) -> Response {
+  // Memory is measured out here, because a change can't use that port. The refusal comes last, so
+  // that a repeat of a saved request still gets its first answer, and a request that's wrong anyway
+  // gets its own 4xx. Failing discards the edits.
   is_full = is_over(full_percent)
   database.write(request, caller, (state, tx) => {
     response = change(edit state, edit tx)
@@ -60,14 +74,28 @@ pub inline fn write_unless_full(
   })
 }
 
-// It has one permit, for all of the cores.
-pub locked port Reserve = Semaphore
+pub inline fn write_even_if_full(
+  request: Request,
+  caller: SignedIn<Text>,
+  change: saved_state.Edit<State, Response>,
+) -> Response {
+  database.write(request, caller, (state, tx) => using_reserve(edit state, edit tx, change))
+}
 
-// Like `database.write`, for a change that calls `allow_when_full` and has to work for as long as
-// the reserve lasts. The store counts against the reserve what it only needs for a moment: a roster
-// for each change that's being saved, and buffers while it rewrites its log. So these take turns,
-// and one that's refused tries again for about 15 seconds.
-pub inline fn write_from_reserve(
+inline fn using_reserve(
+  edit state: State,
+  edit tx: Tx,
+  change: saved_state.Edit<State, Response>,
+) -> Response {
+  response = change(edit state, edit tx)
+  tx.allow_when_full()
+  response
+}
+
+// The store counts against the reserve what it only needs for a moment: a roster for each change
+// that's being saved, and buffers while it rewrites its log. So when memory is tight these writes
+// take turns, and one that's refused tries again for about 15 seconds.
+pub inline fn write_urgently(
   request: Request,
   caller: SignedIn<Text>,
   change: saved_state.Edit<State, Response>,
@@ -77,24 +105,33 @@ pub inline fn write_from_reserve(
     return in_turn(() => {
       // A second `write` would only repeat the first one's refusal.
       if is_retry {
-        database.change(caller, change)
+        database.change(caller, (state, tx) => using_reserve(edit state, edit tx, change))
       } else {
-        database.write(request, caller, change)
+        write_even_if_full(request, caller, change)
       }
     }) catch refusal {
-      if refusal.status != 507 or not is_over(50) or not waits.wait() { fail refusal }
+      if refusal.status != 507 or not is_tight() or not waits.wait() { fail refusal }
       is_retry = true
       continue
     }
   }
 }
 
+// It has one permit, for all of the cores.
+pub locked port Reserve = Semaphore
+
 fn in_turn(write: concurrent fn() -> Response fails error.Error) -> Response {
-  if not is_over(50) { return write() }
+  if not is_tight() { return write() }
   semaphore.with_permit(Reserve, () => if_there_is_room(write)) catch tasks.CancelReason(_) {
     fail error.unavailable()
   }
 }
+
+// Below this there's plenty of room for what's only needed for a moment. So taking turns would just
+// be slower, and a 507 has a cause that waiting is unlikely to cure, such as a full disk.
+const tight_percent = 50
+
+fn is_tight() -> Bool { is_over(tight_percent) }
 
 // Whether what outlasts a request takes more than this much of the limit.
 fn is_over(percent: Int) -> Bool {

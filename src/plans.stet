@@ -179,14 +179,13 @@ fn undecided(state: State, me: AsTrainer, id: Str) -> Plan {
 }
 
 fn approve(caller: SignedIn<Text>, request: Request, id: Str) -> Response {
-  database.write(request, caller, (state, tx) => {
+  memory.write_even_if_full(request, caller, (state, tx) => {
     me = access.trainer(state, tx.user_id)
     chosen = undecided(state, me, id)
     after = outcome(state, me.practice, chosen.proposal, tx.now)
       else fail error.conflict("things have changed, so ask for a new plan", code: "stale")
     state.replace_roster(me.practice, after)
     state.plans.put(me.practice, Plan { ..chosen, decision: :approved })
-    tx.allow_when_full()  // The seats that end take a little room.
     http.json_of(200, view(state, me, tx.now))
   })
 }
