@@ -1,12 +1,13 @@
-import server/scenarios { Reply, anonymous, count_writes_containing, kill, start, stored_rows }
+import server/scenarios { Reply, anonymous, count_writes_containing, stored_rows }
 import ./main
-import ./scenes { credentials, new_session, new_trainer, refusal, with_server }
+import ./scenes {
+  credentials, kill_and_restart, new_session, new_trainer, password_of, refusal, with_server,
+}
 
 test "a trainer's account outlasts a crash, and keeps its name" with scenarios {
   with_server(() => {
     tess = new_trainer("tess")
-    kill()
-    start([])
+    kill_and_restart()
     expect new_session("tess").id == tess.id
     expect anonymous().post("/trainers", credentials("tess")).status() == 409
   })
@@ -19,8 +20,7 @@ test "logging out ends one session, and leaves the client's other one" with scen
     expect first.api.post("/logout", "").status() == 204
     for _ in 0..2 {
       expect first.api.get("/me").status() == 401 and second.api.get("/me").status() == 200
-      kill()
-      start([])
+      kill_and_restart()
     }
   })
 }
@@ -28,7 +28,8 @@ test "logging out ends one session, and leaves the client's other one" with scen
 // `key` is JSON.
 fn try_signing_up(key: Str?, name: Str = "tess") -> Reply {
   field = key.map(it => ",\"key\":{it}") else ""
-  anonymous().post("/trainers", "\{\"name\":\"{name}\",\"password\":\"{name} password\"{field}}")
+  anonymous()
+    .post("/trainers", "\{\"name\":\"{name}\",\"password\":\"{password_of(name)}\"{field}}")
 }
 
 test "with a trainer key, only those who have it become trainers" with scenarios {

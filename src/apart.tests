@@ -1,7 +1,7 @@
 // A request to be kept apart outlasts the account that it's about.
 import json
-import server/scenarios { anonymous, kill, start, wait }
-import ./scenes { listed, new_trainer, refusal, User, with_server }
+import server/scenarios { anonymous, wait }
+import ./scenes { kill_and_restart, listed, new_trainer, password_of, refusal, User, with_server }
 
 // The names in a client's two lists, as in "bo / cy" if it's Cy's account that is gone.
 fn requests_of(client: User) -> Text {
@@ -43,8 +43,7 @@ test "the asker and the trainer see a request about someone who is gone" with sc
       expect all.json_at("clients.0.apart") == "[]"
         and all.json_at("clients.0.apart_former") == kept
       expect requests_of(cy) == "/"
-      kill()
-      start([])
+      kill_and_restart()
     }
   })
 }
@@ -118,7 +117,7 @@ test "whoever comes and goes, a request stands until its asker withdraws it or l
   set_time_limit(2m)
   with_server(() => {
     tess = new_trainer("tess")
-    _ = tess.api.put("/limits", `{"min":2,"max":3}`)
+    tess.set_limits(2, 3)
     var users = names.map(name => tess.new_client(name)), model = Model {}
     for action in [Action.avoid(0, 1), Action.avoid(2, 1)] + actions {
       match action {
@@ -147,10 +146,7 @@ test "whoever comes and goes, a request stands until its asker withdraws it or l
           model.logins[who] = names[who]
         }
         :rest => wait(1m)
-        :crash => {
-          kill()
-          start([])
-        }
+        :crash => kill_and_restart()
       }
 
       expect_agreement(model, tess, users)
@@ -174,7 +170,7 @@ test "someone is recognized under just the names that would have logged them in"
   with_server(() => {
     tess = new_trainer("tess")
     (ann, other) = (tess.new_client("ann"), tess.new_client(was))
-    login = json.object().put("name", now).put("password", "{was} password").finish()
+    login = json.object().put("name", now).put("password", password_of(was)).finish()
     is_same = anonymous().post("/login", login).status() == 200
     ann.avoid(other)
     tess.dismiss(other)

@@ -1,8 +1,8 @@
 // A client who comes back from a break goes back to their old circle.
 import tasks
 import time
-import server/scenarios { kill, move_clock, start, stored_rows }
-import ./scenes { listed, new_trainer, refusal, User, with_server }
+import server/scenarios { move_clock, stored_rows }
+import ./scenes { kill_and_restart, listed, new_trainer, refusal, User, with_server }
 
 fn User.pause(self, client: User) { @set_active(client, false) }
 
@@ -61,8 +61,7 @@ test "she picks up the conversation after a restart, and her counts start afresh
     d.reply(p1, "R1")
     p2 = d.post("P2")
     for _ in 0..2 { tess.pause(d) }
-    kill()
-    start([])
+    kill_and_restart()
     expect tess.resume(d) == "placed 1" and d.reads() == "P2 P1" and d.thread(p1) == "R1"
     expect listed(d.api.get("/feed"), "entries", "member.name") == "b c a"
     report = tess.api.get("/activity")
@@ -158,9 +157,9 @@ test "if her old circle is full she's unplaced, and isn't put back later" with s
     [.., d] = tess.new_circle(1, "a b c d") else panic("there are four")
     tess.pause(d)
     _ = tess.new_circle(1, "e")
-    expect tess.api.put("/limits", `{"min":3,"max":4}`).status() == 200
+    tess.set_limits(3, 4)
     expect tess.resume(d) == "unplaced null" and tess.outline() == "a b c e / d"
-    expect tess.api.put("/limits", `{"min":3,"max":6}`).status() == 200
+    tess.set_limits(3, 6)
     expect tess.resume(d) == "unplaced null"
   })
 }

@@ -33,12 +33,12 @@ test "the limits can change, as long as the circles fit them" with scenarios {
   with_server(() => {
     tess = new_trainer("tess")
     _ = tess.new_circle(1, "ann bo cy")
-    expect refusal(tess.api.put("/limits", `{"min":4,"max":6}`)) == "409 circle_size"
-    for bad in [`{"min":3,"max":2}`, `{"min":1,"max":6}`, `{"min":3,"max":13}`] {
-      expect tess.api.put("/limits", bad).status() == 400
+    expect refusal(tess.try_setting_limits(4, 6)) == "409 circle_size"
+    for (min, max) in [(3, 2), (1, 6), (3, 13)] {
+      expect tess.try_setting_limits(min, max).status() == 400
     }
 
-    expect tess.api.put("/limits", `{"min":2,"max":3}`).int_at("limits.max") == 3
+    expect tess.try_setting_limits(2, 3).int_at("limits.max") == 3
     _ = tess.new_circle(2, "di ed")
   })
 }
@@ -46,7 +46,7 @@ test "the limits can change, as long as the circles fit them" with scenarios {
 test "of two moves that race for the last seat, only one gets it" with scenarios {
   with_server(() => {
     tess = new_trainer("tess")
-    _ = tess.api.put("/limits", `{"min":2,"max":3}`)
+    tess.set_limits(2, 3)
     _ = tess.new_circle(1, "ann bo")
     late = [tess.new_client("flo"), tess.new_client("gus")]
     statuses = simulate(only: [], () => {

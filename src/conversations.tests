@@ -121,7 +121,7 @@ test "however the circles change, everyone reads just what the rules give them" 
   var rng = random.new(each(0..12))
   with_server(() => {
     tess = new_trainer("tess")
-    _ = tess.api.put("/limits", `{"min":2,"max":5}`)
+    tess.set_limits(2, 5)
     users = tess.new_circle(1, "c0 c1 c2 c3") + tess.new_circle(2, "c4 c5")
     var model = Model {}
     model.note_circles(tess)

@@ -1,9 +1,5 @@
-import server/scenarios { anonymous, becomes_true, Reply, stored_rows }
-import ./scenes { credentials, listed, new_trainer, refusal, try_joining, User, with_server }
-
-fn try_leaving(user: User, password: Str) -> Reply {
-  user.api.call("DELETE", "/me", json.object().put("password", password).finish())
-}
+import server/scenarios { anonymous, becomes_true, stored_rows }
+import ./scenes { credentials, listed, new_trainer, password_of, refusal, try_joining, with_server }
 
 test "a client who leaves or is dismissed takes all of their rows along" with scenarios {
   with_server(() => {
@@ -21,14 +17,9 @@ test "a client who leaves or is dismissed takes all of their rows along" with sc
     ed.avoid(bo)
     ann.avoid(ed)
 
-    expect try_leaving(ann, "wrong password").status() == 403
-    gone = if each(true, false) {
-      try_leaving(ann, "ann password")
-    } else {
-      tess.api.delete("/clients/{ann.id}")
-    }
-
-    expect gone.status() == 204 and tess.outline() == "bo cy di / ed"
+    expect ann.try_leaving("wrong password").status() == 403
+    if each(true, false) { ann.leave("ann") } else { tess.dismiss(ann) }
+    expect tess.outline() == "bo cy di / ed"
     expect ann.api.get("/me").status() == 401
 
     expect becomes_true(1m, () => listed(tess.api.get("/clients"), "clients") == "bo cy di ed")
@@ -55,11 +46,11 @@ test "a trainer can leave once they have no clients, and their codes stop workin
     tess = new_trainer("tess")
     (ann, code) = (tess.new_client("ann"), tess.invite())
     expect new_trainer("tom").api.delete("/clients/{ann.id}").status() == 404
-    expect refusal(try_leaving(tess, "tess password")) == "409 has_clients"
-    expect tess.api.delete("/clients/{ann.id}").status() == 204
+    expect refusal(tess.try_leaving(password_of("tess"))) == "409 has_clients"
+    tess.dismiss(ann)
     expect becomes_true(1m, () => tess.api.get("/clients").int_at("clients.size") == 0)
     expect stored_rows("former_clients").is_empty()
-    expect try_leaving(tess, "tess password").status() == 204
+    tess.leave("tess")
     expect try_joining(code, "bo").status() == 403
     expect anonymous().post("/login", credentials("tess")).status() == 401
   })

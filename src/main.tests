@@ -8,11 +8,10 @@ import ./scenes { new_trainer, saying, User, with_server }
 // A customer is a practice. It uses each route whose input can't be made up.
 fn set_up_customer(name: Str) -> Customer {
   trainer = new_trainer(name)
-  _ = trainer.api.put("/limits", `{"min":2,"max":4}`)
+  trainer.set_limits(2, 4)
   [one, two, spare] = trainer.new_circle(1, "{name}1 {name}2 {name}3") else panic("there are three")
   late = trainer.new_client("{name}4")
-  _ = trainer.new_client("{name}5").api
-    .call("DELETE", "/me", "\{\"password\":\"{name}5 password\"}")
+  trainer.new_client("{name}5").leave("{name}5")
   slots = `[{"day":"mon","time":"morning"},{"day":"sat","time":"midday"}]`
   _ = one.api.put("/me/profile", "\{\"goals\":[\"sport\",\"strength\"],\"schedule\":{slots}}")
   one.befriend(two)
@@ -73,7 +72,7 @@ test "no client can tell whom another has named, as a friend or to be kept apart
   (list, is_placed) = (each("apart", "friends"), each(true, false))
   two_worlds.run(with_server, worlds => {
     tess = new_trainer("tess")
-    _ = tess.api.put("/limits", `{"min":2,"max":4}`)
+    tess.set_limits(2, 4)
     [ann, cy] = tess.new_circle(1, "ann cy") else panic("there are two")
     [bo, di] = tess.new_circle(2, "bo di") else panic("there are two")
     bo.avoid(cy)

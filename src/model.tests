@@ -1,7 +1,7 @@
 // Runs generated actions on the real server and on a plain model of the spec, and compares what
 // everyone is shown after each one. The model has no versions: a post just lists who was there.
-import server/scenarios { kill, move_clock, start }
-import ./scenes { listed, new_trainer, saying, with_server }
+import server/scenarios { move_clock }
+import ./scenes { kill_and_restart, listed, new_trainer, saying, with_server }
 
 type Who = Int where 0 <= it < 5
 type Circle = Int where 1 <= it <= 2
@@ -98,7 +98,7 @@ test "the server agrees with a plain model" (actions: Actions) with scenarios {
   set_time_limit(2m)
   with_server(() => {
     tess = new_trainer("tess")
-    _ = tess.api.put("/limits", `{"min":2,"max":3}`)
+    tess.set_limits(2, 3)
     users = tess.new_circle(1, "c0 c1 c2") + tess.new_circle(2, "c3 c4")
     var model = Model {}
     for step, action in actions {
@@ -148,10 +148,7 @@ test "the server agrees with a plain model" (actions: Actions) with scenarios {
             model.queue = model.queue.filter(other => other != post.author) + [post.author]
           }
         }
-        :crash => {
-          kill()
-          start([])
-        }
+        :crash => kill_and_restart()
       }
 
       var unplaced = List<Text>()

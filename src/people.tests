@@ -1,6 +1,6 @@
 // `GET /people` is where a client finds the id of someone to be kept apart from.
-import server/scenarios { kill, start }
-import ./scenes { listed, new_trainer, refusal, User, with_server }
+import server/scenarios
+import ./scenes { kill_and_restart, listed, new_trainer, refusal, User, with_server }
 
 fn User.sees(self) -> Text { listed(@api.get("/people"), "people") }
 
@@ -64,10 +64,7 @@ test "whatever has happened, each client finds every other, and nobody else, and
           leaver = replace(edit clients[who], tess.new_client(names[who]))
           tess.dismiss(leaver)
         }
-        :crash => {
-          kill()
-          start([])
-        }
+        :crash => kill_and_restart()
       }
 
       for who, client in clients {

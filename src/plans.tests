@@ -75,7 +75,7 @@ test "a plan that has been overtaken is stale" with scenarios {
       :apart => clients[0].avoid(clients[1])
       :inactive => tess.set_active(clients[0], false)
       :dismissed => _ = tess.api.delete("/clients/{clients[0].id}")
-      :limits => _ = tess.api.put("/limits", `{"min":4,"max":6}`)
+      :limits => tess.set_limits(4, 6)
       :moved => tess.move(clients, 9)
     }
 
@@ -171,7 +171,7 @@ test "a plan moves someone whom nobody answers, unless a bond forms first" with 
 test "a new bond makes a plan stale, whichever of its circles it forms in" with scenarios {
   with_server(() => {
     tess = new_trainer("tess")
-    _ = tess.api.put("/limits", `{"min":3,"max":4}`)
+    tess.set_limits(3, 4)
     circles = [tess.new_circle(1, "ann bo cy di"), tess.new_circle(2, "ed flo gus hal")]
     ignored = circles.map(circle => {
       for _ in 0..4 { circle[1].reply(circle[0].post("ran")) }
@@ -306,7 +306,7 @@ test "a friendship that's made during a break steers the first plan after it" wi
 test "a seat that one plan frees is filled by the next" with scenarios {
   with_server(() => {
     tess = new_trainer("tess")
-    expect tess.api.put("/limits", `{"min":3,"max":4}`).status() == 200
+    tess.set_limits(3, 4)
     (_, lively) = (tess.new_circle(1, "a b c d"), tess.new_circle(2, "e f g"))
     enliven(lively)
     tess.new_client("x").avoid(lively[0])

@@ -1,6 +1,6 @@
 import tasks
-import server/scenarios { becomes_true, day, kill, move_clock, start, stored_rows }
-import ./scenes { listed, new_trainer, refusal, saying, with_server }
+import server/scenarios { becomes_true, day, move_clock, stored_rows }
+import ./scenes { kill_and_restart, listed, new_trainer, refusal, saying, with_server }
 
 test "a post is read by its circle, and by nobody else" with scenarios {
   with_server(() => {
@@ -153,8 +153,7 @@ test "someone who is moved keeps her own posts, and takes none to her new circle
       expect a.reads() == "P4 P3 P1" and a.pages("/posts", 1) == "P4 | P3 | P1"
       expect a.thread(p2) == "404 not_found" and e.thread(p1) == "404 not_found"
       expect c.thread(p1) == "R1" and refusal(c.try_replying(p1)) == "409 author_left"
-      kill()
-      start([])
+      kill_and_restart()
     }
   })
 }

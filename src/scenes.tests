@@ -1,6 +1,6 @@
 // Steps that the scenes share. A scene runs the real server on a simulated network, disk and clock.
 import json
-import server/scenarios { Reply, TestClient, anonymous, as_user }
+import server/scenarios { Reply, TestClient, anonymous, as_user, kill, start }
 import ./main
 
 // Someone who is signed in.
@@ -8,8 +8,15 @@ pub data User { id: Text, api: TestClient }
 
 pub fn with_server(scene: fn()) { scenarios.run(main.main, scene) }
 
+pub fn kill_and_restart() {
+  kill()
+  start([])
+}
+
+pub fn password_of(name: Str) -> Text { "{name} password" }
+
 pub fn credentials(name: Str) -> Text {
-  json.object().put("name", name).put("password", "{name} password").finish()
+  json.object().put("name", name).put("password", password_of(name)).finish()
 }
 
 fn signed_in(name: Str, reply: Reply) -> User {
@@ -27,7 +34,7 @@ pub fn new_session(name: Str) -> User {
 pub fn User.invite(self) -> Text { @api.post("/invitations", "").text_at("code") }
 
 pub fn try_joining(code: Str, name: Str) -> Reply {
-  form = json.object().put("code", code).put("name", name).put("password", "{name} password")
+  form = json.object().put("code", code).put("name", name).put("password", password_of(name))
   anonymous().post("/join", form.finish())
 }
 
@@ -43,6 +50,14 @@ pub fn User.outline(self) -> Text {
   reply = @api.get("/circles")
   circles = List.filled_by(reply.int_at("circles.size"), i => listed(reply, "circles.{i}.members"))
   "{circles.join(", ")} / {listed(reply, "unplaced")}".trim()
+}
+
+pub fn User.try_setting_limits(self, min: Int, max: Int) -> Reply {
+  @api.put("/limits", json.object().put("min", min).put("max", max).finish())
+}
+
+pub fn User.set_limits(self, min: Int, max: Int) {
+  expect @try_setting_limits(min, max).status() == 200
 }
 
 pub fn User.try_moving(self, clients: [User], to: Int?) -> Reply {
@@ -122,11 +137,12 @@ pub fn User.dismiss(self, client: User) {
   expect @api.delete("/clients/{client.id}").status() == 204
 }
 
-// Deletes the account that signed up under this name.
-pub fn User.leave(self, name: Str) {
-  confirmation = json.object().put("password", "{name} password").finish()
-  expect @api.call("DELETE", "/me", confirmation).status() == 204
+pub fn User.try_leaving(self, password: Str) -> Reply {
+  @api.call("DELETE", "/me", json.object().put("password", password).finish())
 }
+
+// Deletes the account that signed up under this name.
+pub fn User.leave(self, name: Str) { expect @try_leaving(password_of(name)).status() == 204 }
 
 pub fn User.befriend(self, other: User) {
   expect @api.put("/me/friends/{other.id}", "").status() == 204
