@@ -16,7 +16,8 @@ test "the trainer sees mutual friendships and requests to be kept apart" with sc
   })
 }
 
-test "an inactive client is in no circle and reads no posts, until they're back" with scenarios {
+test "an inactive client has no circle, no list of posts and no feed, until they're back"
+    with scenarios {
   with_server(() => {
     tess = new_trainer("tess")
     [ann, bo, ..] = tess.new_circle(1, "ann bo cy di") else panic("there are four")

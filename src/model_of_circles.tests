@@ -1,5 +1,6 @@
-// Runs generated actions on the real server and on a plain model of the spec, and compares what
-// everyone is shown after each one. The model has no versions: a post just lists who was there.
+// Runs generated actions on the real server and on a plain model of who is in which circle, and
+// compares what everyone is shown after each one. The model has no versions: a post just lists who
+// was there.
 import server/scenarios { move_clock }
 import ./scenes { kill_and_restart, listed, new_trainer, saying, with_server }
 
@@ -94,7 +95,7 @@ fn Model.feed(self, who: Int) -> List<Int> {
   others.sorted_by(mate => not open.any(post => post.author == mate))
 }
 
-test "the server agrees with a plain model" (actions: Actions) with scenarios {
+test "the server agrees with a plain model of the circles" (actions: Actions) with scenarios {
   set_time_limit(2m)
   with_server(() => {
     tess = new_trainer("tess")

@@ -1,5 +1,6 @@
 // Runs long drawn histories of moves and talk on the real server, and compares what everyone reads
-// with a plain model of the rules. It takes the circles from the server: model.tests checks those.
+// with a plain model of the rules. It takes the circles from the server: model_of_circles.tests
+// checks those.
 import random
 import server/scenarios
 import ./scenes { listed, new_trainer, refusal, saying, User, with_server }
