@@ -1,6 +1,8 @@
 // Builds the facts for a test of the planner. A client's id is one letter.
 import ./activity { Activity, Tally }
 import ./matching { Facts }
+import ./plan
+import ./planner
 import ./profile { Goal, PartOfDay, Profile, Slot }
 import ./roster { CircleNumber, Limits, Move, Roster }
 
@@ -63,4 +65,14 @@ pub fn overlook(edit facts: Facts, letters: Str) {
   for id in ids(letters) {
     facts.activity.tallies[id] = Tally { posts: 2, unanswered: 2 }
   }
+}
+
+// The roster once a new plan has been carried out.
+pub fn roster_after(facts: Facts) -> Roster {
+  plan.carry_out(planner.propose(facts), facts.roster, facts.activity, facts.now)
+    else panic("a plan can be carried out")
+}
+
+pub fn has_no_requests(roster: Roster) -> Bool {
+  roster.apart.by_asker.all((_, others) => others.is_empty())
 }

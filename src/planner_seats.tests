@@ -1,33 +1,20 @@
 // Compares a plan's seats with the best that there are, which are worked out without the planner.
+import ./drawn_worlds { Event, Few, Venue, world_after }
 import ./matching { Facts }
-import ./plan
 import ./planner
 import ./profile { PartOfDay }
 import ./roster { Limits, Roster }
-import ./worlds { befriend, bond, ids, keep_apart, set_time, world }
+import ./worlds { befriend, bond, has_no_requests, ids, keep_apart, roster_after, set_time }
 
-type Few = Int where 0 <= it <= 3
 type Pick = Int where 0 <= it < 60
 type Link = nothing | bond | friends | apart
 
 // Each newcomer trains at one time, and has up to two links to others, who are mostly newcomers.
 data Newcomer { time: PartOfDay, links: [(Link, Pick); 2] }
 
-// New circles, whose members can't be moved yet. Each has some of its seats free.
-data Venue { smallest: Few, spread: Few, circles: [Few?; 2] }
-
-fn Venue.with_newcomers(self, newcomers: [Newcomer], may_avoid: Bool) -> Facts {
-  limits = Limits { min: @smallest + 2, max: @smallest + 2 + @spread }
-  var circles = List<Text>()
-  for at, extra in @circles {
-    size = limits.min + (extra else continue) % (@spread + 1)
-    circles.push(["ABCDEFGH", "IJKLMNOP"][at].first_bytes(size))
-  }
-
-  unplaced = "abcdefghijklmnopqrstuvwxyz".first_bytes(newcomers.size)
-  var facts = world(circles.join(" "), unplaced, limits)
-  facts.now = Moment.epoch()
-  others = ids(unplaced + circles.map(circle => circle.first_bytes(2)).join(""))
+fn with_newcomers(venue: Venue, newcomers: [Newcomer], may_avoid: Bool) -> Facts {
+  var facts = venue.with_unplaced(newcomers.size)
+  others = facts.roster.unplaced() + venue.circles().flat_map(circle => ids(circle.first_bytes(2)))
   for at, newcomer in newcomers {
     one = others[at]
     set_time(edit facts, one, newcomer.time)
@@ -44,11 +31,6 @@ fn Venue.with_newcomers(self, newcomers: [Newcomer], may_avoid: Bool) -> Facts {
   }
 
   facts
-}
-
-fn roster_after(facts: Facts) -> Roster {
-  plan.carry_out(planner.propose(facts), facts.roster, facts.activity, facts.now)
-    else panic("a plan can be carried out")
 }
 
 // What a seating falls short by. Each field counts for more than all that follow it.
@@ -125,7 +107,7 @@ test "with up to ten unplaced, no seating has more seats, then more bonds, then 
   absent: Absent,
 ) {
   set_time_limit(2m)
-  facts = venue.with_newcomers(newcomers[absent..], may_avoid: true)
+  facts = with_newcomers(venue, newcomers[absent..], may_avoid: true)
   loss = loss_of(facts, roster_after(facts))
   expect least_loss(facts, loss) == loss
 }
@@ -139,9 +121,27 @@ test "however many are unplaced, all who fit are seated if none is to be kept ap
   count: Count,
 ) {
   set_time_limit(2m)
-  facts = venue.with_newcomers(newcomers[..count], may_avoid: false)
+  facts = with_newcomers(venue, newcomers[..count], may_avoid: false)
   Limits { min, max } = facts.roster.limits
   free_seats = facts.roster.circles().size * max - facts.roster.seats.size
   left_over = count - free_seats - count / min * max
   expect roster_after(facts).unplaced().size == if left_over > 0 { left_over } else { 0 }
+}
+
+test "a search that's cut short gives up no promised seat" (
+  smallest: Few,
+  spread: Few,
+  events: List<Event>,
+  effort: u8,
+) {
+  facts = world_after(smallest, spread, events)
+  seated =
+    planner.propose(facts, Int(effort)).sum(change => change.moves.count(it => it.from is none))
+
+  // Without borrowing, the seats that the notes promise are a matter of counting.
+  Limits { min: least, max: most } = facts.roster.limits
+  waiting = facts.roster.unplaced().size
+  free = facts.roster.circles().size * most - facts.roster.seats.size
+  promised = min(waiting, free + waiting / least * most)
+  expect seated >= promised or not has_no_requests(facts.roster)
 }
