@@ -2,20 +2,15 @@
 // at once. They use up their quotas of requests to be kept apart, and then most of them go.
 import backoff { Backoff }
 import error
-import exec
-import json { Json }
 import tasks
 import web
 import ./steps/built {
-  Account, api_for, avoid, dismiss, join, leave, Named, seat, sign_up_trainer, start,
+  Account, avoid, dismiss, join_all, leave, max_clients, max_kept_apart, requests_of, seat,
+  sign_up_trainer, start,
 }
 import ./steps/memory { limit_of, Talkers }
 
-data Me is Json { apart: List<Named>, apart_former: List<Named> }
-
-const client_count = 500
 const circle_size = 5
-const max_kept_apart = 50
 const earlier_requests = 46
 const callers_at_once = 100
 const stayers = 100
@@ -24,35 +19,34 @@ const leavers = 20  // who delete their own accounts. The trainer deletes the re
 fn main() {
   var server = start([limit_of("112M")])
   trainer = sign_up_trainer()
-  clients = List.filled_by(client_count, i => join(trainer, "client{i}"))
+  clients = join_all(trainer, max_clients)
   seat(trainer, clients, circle_size)
-  tasks.each_index(client_count, 4, i => {
-    for step in 0..earlier_requests { avoid(clients[i], clients[(i + 10 + step) % client_count]) }
+  tasks.each_index(max_clients, 4, i => {
+    for step in 0..earlier_requests { avoid(clients[i], clients[(i + 10 + step) % max_clients]) }
   })
 
   var talkers = Talkers(clients)
   talkers.fill_memory()
 
   // Most of these are about circle mates, so they close the circles too.
-  tasks.each_index(client_count, callers_at_once, i => {
+  tasks.each_index(max_clients, callers_at_once, i => {
     for step in 1..=max_kept_apart - earlier_requests {
-      avoid(clients[i], clients[(i + step) % client_count])
+      avoid(clients[i], clients[(i + step) % max_clients])
     }
   })
 
-  tasks.each_index(client_count - stayers, callers_at_once, i => {
-    client = clients[client_count - 1 - i]
+  tasks.each_index(max_clients - stayers, callers_at_once, i => {
+    client = clients[max_clients - 1 - i]
     if i < leavers { leave(client) } else { dismiss_when_admitted(trainer, client) }
   })
 
-  _ = exec.stop(server, :kill, 0s)
-  server = start([limit_of("112M")])
+  server.kill_and_restart()
   for client in clients[..stayers] {
-    me = api_for(client).get_json<Me>("/me")
+    me = requests_of(client)
     if me.apart.size + me.apart_former.size != max_kept_apart { panic("a request is lost") }
   }
 
-  if exec.stop(server, :term, 10s) is not :exited(0) { panic("the server didn't stop cleanly") }
+  server.stop()
 }
 
 // When a core is short of time, the library turns away some of its heaviest caller's requests with

@@ -1,41 +1,33 @@
 // Fills the built server's memory, which a scene can't do, and then asks to be kept apart.
 import exec
-import json { Json }
 import web
 import ./steps/built {
-  Account, api_for, avoid, delete, dismiss, join, Named, put, seat, set_active, start,
+  api_for, avoid, delete, dismiss, join, join_all, max_kept_apart, Named, requests_of, seat,
+  set_active, set_limits, sign_up_trainer, start,
 }
 import ./steps/memory { limit_of, say, Talkers }
-
-data Me is Json { apart: List<Named>, apart_former: List<Named> }
 
 const circle_size = 12  // the largest, and also the least, so anyone's leaving closes their circle
 const circle_count = 9
 const earlier_moves = 100
-const max_kept_apart = 50
-
-fn start_small() -> exec.Child {
-  start([limit_of("112M"), exec.EnvVar { name: "TRAINER_KEY", value: "open-sesame-please" }])
-}
+const key = "open-sesame-please"
 
 fn new_talkers(trainer: web.Client) -> Talkers {
-  clients = List.filled_by(circle_size * circle_count, i => join(trainer, "talker{i}"))
-  put(trainer, "/limits", "\{\"min\":{circle_size},\"max\":{circle_size}}")
+  clients = join_all(trainer, circle_size * circle_count, "talker")
+  set_limits(trainer, circle_size, circle_size)
   seat(trainer, clients, circle_size, first_circle: 1)
   Talkers(clients)
 }
 
 fn main() {
-  var server = start_small()
-  login = json.object().put("name", "tess").put("password", "a long password")
-  form = login.put("key", "open-sesame-please").finish()
-  trainer = api_for(api_for(none).post_json<Account>("/trainers", form))
+  var server = start([limit_of("112M"), exec.EnvVar { name: "TRAINER_KEY", value: key }])
+  trainer = sign_up_trainer(key)
   var talkers = new_talkers(trainer)
   ed = join(trainer, "ed")
   crowd = List.filled_by(max_kept_apart + 1, i => join(trainer, "{i}".pad_end(64, 'x')))
 
   // These circles will close, so they aren't the talkers'.
-  bystanders = List.filled_by(circle_size * 3, i => join(trainer, "bystander{i}"))
+  bystanders = join_all(trainer, circle_size * 3, "bystander")
   for round in 0..=earlier_moves {
     seat(trainer, bystanders, circle_size, first_circle: round + 1_000)
   }
@@ -56,7 +48,7 @@ fn main() {
   dismiss(trainer, bystanders[circle_size * 2])
 
   // Someone can come back from a break, whether or not their circle is still there.
-  put(trainer, "/limits", "\{\"min\":{circle_size - 1},\"max\":{circle_size}}")
+  set_limits(trainer, circle_size - 1, circle_size)
   _ = set_active(trainer, talkers.clients[0], false)
   talkers.fill_memory()
   if set_active(trainer, talkers.clients[0], true) != 1 { panic("they should be back") }
@@ -78,12 +70,11 @@ fn main() {
   talkers.fill_memory()
   delete(api_for(crowd[0]), "/me/apart/{crowd[1].id}")
 
-  _ = exec.stop(server, :kill, 0s)
-  server = start_small()
-  if not api_for(ann).get_json<Me>("/me").apart.has(Named { id: ed.id })
-      or api_for(crowd[0]).get_json<Me>("/me").apart_former.size != max_kept_apart - 1 {
+  server.kill_and_restart()
+  if not requests_of(ann).apart.has(Named { id: ed.id })
+      or requests_of(crowd[0]).apart_former.size != max_kept_apart - 1 {
     panic("the requests should outlast a restart")
   }
 
-  if exec.stop(server, :term, 10s) is not :exited(0) { panic("the server didn't stop cleanly") }
+  server.stop()
 }

@@ -1,30 +1,28 @@
 // A large practice with many requests to be kept apart makes more of them in a full memory, and
 // then deletes accounts.
 import error
-import exec
 import tasks
 import ./steps/built {
-  Account, api_for, avoid, Created, dismiss, join, leave, seat, sign_up_trainer, start,
+  Account, avoid, Created, dismiss, join_all, leave, max_clients, seat, sign_up_trainer, start,
 }
 import ./steps/memory { limit_of, Talkers }
 
-const client_count = 500
 const circle_size = 5
 const earlier_requests = 42
 const more_requests = 4
 
 // Each client in turn asks about the next one that they haven't yet, starting outside their circle.
 fn ask(clients: [Account], first_round: Int, rounds: Int, callers_at_once: Int) {
-  tasks.each_index(rounds * client_count, callers_at_once, at => {
-    (round, i) = (first_round + at / client_count, at % client_count)
-    avoid(clients[i], clients[(i + 10 + round) % client_count])
+  tasks.each_index(rounds * max_clients, callers_at_once, at => {
+    (round, i) = (first_round + at / max_clients, at % max_clients)
+    avoid(clients[i], clients[(i + 10 + round) % max_clients])
   })
 }
 
 fn main() {
   server = start([limit_of("256M")])
   trainer = sign_up_trainer()
-  clients = List.filled_by(client_count, i => join(trainer, "client{i}"))
+  clients = join_all(trainer, max_clients)
   seat(trainer, clients, circle_size)
   ask(clients, 0, earlier_requests, callers_at_once: 4)
   var talkers = Talkers(clients)
@@ -40,5 +38,5 @@ fn main() {
     Created { id: "" }
   }
 
-  if exec.stop(server, :term, 10s) is not :exited(0) { panic("the server didn't stop cleanly") }
+  server.stop()
 }

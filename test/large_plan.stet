@@ -1,7 +1,6 @@
 // Makes the monthly plan, and plans by hand, for 500 unplaced clients, who each have ten bonds and
 // fifty friends.
 import error
-import exec
 import json { Json }
 import random
 import tasks
@@ -9,12 +8,14 @@ import web
 import server/rules
 import server/saved_state
 import /src/state { database, PlanDate }
-import ./steps/built { Account, api_for, Created, join, Move, put, seat, sign_up_trainer, start }
+import ./steps/built {
+  Account, api_for, Created, join_all, max_clients, move, put, seat, Server, set_limits,
+  sign_up_trainer, start,
+}
 
 data Change is Json { moves: List<json.RawJson> }
 data Plan is Json { status: Text, changes: List<Change> }
 
-const client_count = 500
 const circle_size = 6
 const friends_on_each_side = 25
 const callers_at_once = 8
@@ -33,8 +34,8 @@ fn talk(circle: [Account]) {
 }
 
 // A script can't move the server's clock. So this stops the server, and makes the plans due now.
-fn turn_the_month(server: exec.Child) {
-  if exec.stop(server, :term, 10s) is not :exited(0) { panic("the server didn't stop cleanly") }
+fn turn_the_month(server: Server) {
+  server.stop()
   with saved_state.Store = database.open() {
     database.upkeep().run(() => database.change(rules.no_caller(), (state, tx) => {
       for practice in state.plan_dates.all().keys() {
@@ -56,7 +57,7 @@ fn monthly_plan(trainer: web.Client) -> Plan {
 }
 
 fn check(plan: Plan) {
-  if plan.status != "pending" or plan.changes.sum(change => change.moves.size) != client_count {
+  if plan.status != "pending" or plan.changes.sum(change => change.moves.size) != max_clients {
     panic("the plan should seat everyone")
   }
 }
@@ -64,8 +65,8 @@ fn check(plan: Plan) {
 fn main() {
   var server = start()
   trainer = sign_up_trainer()
-  put(trainer, "/limits", `{"min":2,"max":12}`)
-  clients = List.filled_by(client_count, i => join(trainer, "client{i}"))
+  set_limits(trainer, 2, 12)
+  clients = join_all(trainer, max_clients)
   var rng = random.new(1)
   for first_circle in [1, 101] {
     var shuffled = copy clients
@@ -75,27 +76,26 @@ fn main() {
     tasks.each_index(circles.size, callers_at_once, i => talk(circles[i]))
   }
 
-  tasks.each_index(client_count, callers_at_once, i => {
+  tasks.each_index(max_clients, callers_at_once, i => {
     for step in 1..=friends_on_each_side {
-      (one, other) = (clients[i], clients[(i + step) % client_count])
+      (one, other) = (clients[i], clients[(i + step) % max_clients])
       put(api_for(one), "/me/friends/{other.id}")
       put(api_for(other), "/me/friends/{one.id}")
     }
   })
 
-  moves = clients.map(client => Move { client: client.id, to: none })
-  _ = trainer.post_json<json.RawJson>("/moves", json.object().put("moves", moves).finish())
-  put(trainer, "/limits", `{"min":11,"max":12}`)
+  move(trainer, clients, to: _ => none)
+  set_limits(trainer, 11, 12)
 
   turn_the_month(server)
   server = start()
   check(monthly_plan(trainer))
 
-  for limits in [`{"min":11,"max":12}`, `{"min":3,"max":6}`] {
-    put(trainer, "/limits", limits)
+  for (min, max) in [(11, 12), (3, 6)] {
+    set_limits(trainer, min, max)
     reply = trainer.request("/plans", web.Request { method: "POST", timeout: time_allowed })
     check(json.decode<Plan>(reply.body))
   }
 
-  if exec.stop(server, :term, 10s) is not :exited(0) { panic("the server didn't stop cleanly") }
+  server.stop()
 }

@@ -1,15 +1,12 @@
 // Runs the largest practice through the built server, on real sockets and files.
 import error
-import exec
 import json { Json }
-import tasks
 import web
 import ./steps/built {
-  Account, api_for, Created, join, Move, Named, put, set_active, sign_up_trainer, start,
+  Account, api_for, Circles, Created, join, join_all, max_clients, move, Named, put, set_active,
+  set_limits, sign_up_trainer, start,
 }
 
-data Circle is Json { members: List<Named> }
-data Circles is Json { circles: List<Circle>, unplaced: List<Named> }
 data Post is Json { text: Text, reply_count: Int }
 data Entry is Json { member: Named, posts: List<Post> }
 data Feed is Json { entries: List<Entry> }
@@ -17,7 +14,6 @@ data Page is Json { posts: List<Post>, next: Text? }
 data Tally is Json { posts: Int, answered: Int }
 data Report is Json { clients: List<Tally> }
 
-const client_count = 500
 const circle_size = 12
 const daily_posts = 20
 const longest_message = 2_000
@@ -25,16 +21,11 @@ const callers_at_once = 4
 const move_count = 100
 
 fn fill_practice(trainer: web.Client) -> List<Account> {
-  clients = tasks
-    .map_index(callers_at_once, caller => {
-      List.filled_by(client_count / callers_at_once, i => join(trainer, "client{caller}x{i}"))
-    })
-    .flat_map(batch => batch)
-
+  clients = join_all(trainer, max_clients, callers_at_once: callers_at_once)
   for i, client in clients {
     api = api_for(client)
-    put(api, "/me/apart/{clients[(i + 1) % client_count].id}")
-    put(api, "/me/friends/{clients[(i + client_count / 2) % client_count].id}")
+    put(api, "/me/apart/{clients[(i + 1) % max_clients].id}")
+    put(api, "/me/friends/{clients[(i + max_clients / 2) % max_clients].id}")
   }
 
   clients
@@ -63,7 +54,7 @@ fn size_of(client: Account, path: Url) -> Int {
 fn main() {
   var server = start()
   trainer = sign_up_trainer()
-  put(trainer, "/limits", "\{\"min\":{circle_size - 2},\"max\":{circle_size}}")
+  set_limits(trainer, circle_size - 2, circle_size)
   clients = fill_practice(trainer)
 
   // This is refused, or else the count below is wrong.
@@ -72,7 +63,7 @@ fn main() {
   plan = trainer.post_json<Created>("/plans", "\{}")
   _ = trainer.post_json<Created>("/plans/{plan.id}/approve", "\{}")
   roster = trainer.get_json<Circles>("/circles")
-  if roster.circles.sum(circle => circle.members.size) != client_count
+  if roster.circles.sum(circle => circle.members.size) != max_clients
       or not roster.unplaced.is_empty() {
     panic("the circles should hold exactly as many as may join")
   }
@@ -82,8 +73,7 @@ fn main() {
   chat(members)
 
   // All of that is really on the disk.
-  _ = exec.stop(server, :kill, 0s)
-  server = start()
+  server.kill_and_restart()
   if trainer.get_json<Circles>("/circles") != roster { panic("the circles have changed") }
   feed = api_for(members[1]).get_json<Feed>("/feed").entries
   if feed.last()?.member.id != members[0].id { panic("the one who was answered should be last") }
@@ -92,10 +82,7 @@ fn main() {
   if tallies.sum(tally => tally.answered) != 1 { panic("one post was answered") }
 
   // Their conversation survives any number of moves.
-  for to in 1_000..1_000 + move_count {
-    moves = members.map(member => Move { client: member.id, to })
-    _ = trainer.post_json<Circles>("/moves", json.object().put("moves", moves).finish())
-  }
+  for circle in 1_000..1_000 + move_count { move(trainer, members, to: _ => circle) }
 
   // It survives a break too, which ends where it began.
   _ = set_active(trainer, members[1], false)
@@ -107,5 +94,5 @@ fn main() {
     panic("a move has lost a post")
   }
 
-  if exec.stop(server, :term, 10s) is not :exited(0) { panic("the server didn't stop cleanly") }
+  server.stop()
 }
