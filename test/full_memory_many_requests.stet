@@ -1,5 +1,6 @@
-// A large practice with many requests to be kept apart makes more of them in a full memory, and
-// then deletes accounts.
+// The largest practice already has 21,000 requests to be kept apart, so each change to its roster
+// is large. In a full memory, one caller makes more without a pause, deletes accounts and asks for
+// a plan.
 import error
 import tasks
 import ./steps/built {

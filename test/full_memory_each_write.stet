@@ -1,4 +1,6 @@
-// Fills the built server's memory, which a scene can't do, and then asks to be kept apart.
+// Tries each kind of write that has to work in a full memory, one at a time and with the largest
+// circles: a request to be kept apart, a move, a break and the return from it, deleting an account,
+// and withdrawing a request. It then checks that the requests outlast a kill.
 import exec
 import web
 import ./steps/built {
