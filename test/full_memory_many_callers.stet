@@ -1,5 +1,8 @@
 // The worst case for the reserve: the smallest server, the largest practice, and a crowd of callers
 // at once. They use up their quotas of requests to be kept apart, and then most of them go.
+//
+// Run it with --thorough, as the gate does. Without that it gets a development build, whose code
+// takes 5 MB more of the limit, and some of the deletions then often run out of memory.
 import backoff { Backoff }
 import error
 import tasks
